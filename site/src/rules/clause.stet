@@ -1,0 +1,48 @@
+// One step of a charter, and which landmarks it could be taken to mean.
+import ./heading { Heading }
+import ./land { Course, Kind, Landmark, Way }
+import ./point { Point, sight }
+
+// `along` a course says that both ends of the step are on it, and `on` only that its far end is.
+pub type Via = anywhere | along(Course) | on(Course)
+
+pub data Clause { kind: Kind, heading: Heading? = none, via: Via = :anywhere }
+
+pub fn is_in_sight(from: Point, place: Point) -> Bool {
+  claim result
+    == (place != from
+      and (place.x - from.x) * (place.x - from.x) + (place.y - from.y) * (place.y - from.y)
+        <= 330 * 330)
+
+  place != from and from.is_within(sight, place)
+}
+
+// Whether someone who stands at `from` can see the landmark, and could take the clause to mean it.
+pub fn Clause.fits(self, from: Point, landmark: Landmark, ways: [Way]) -> Bool {
+  claim if result { landmark.kind == @kind and is_in_sight(from, landmark.at) }
+
+  if landmark.kind != @kind or not is_in_sight(from, landmark.at) { return false }
+  if @heading is some(heading) and not heading.could_mean(Heading.between(from, landmark.at)) {
+    return false
+  }
+
+  match @via {
+    :anywhere => true
+    :along(course) => joins(ways, course, from, landmark.at)
+    :on(course) => joins(ways, course, landmark.at, landmark.at)
+  }
+}
+
+fn joins(ways: [Way], course: Course, one: Point, other: Point) -> Bool {
+  ways.any(way => way.course == course and way.through.has(one) and way.through.has(other))
+}
+
+// The clause as it's written, such as "north along the ditch to the old thorn".
+pub fn Clause.words(self) -> Text {
+  heading = if @heading is some(point) { "{point.word} " } else { "" }
+  match @via {
+    :anywhere => "{heading}to the {@kind.words}"
+    :along(course) => "{heading}along the {course.old_name()} to the {@kind.words}"
+    :on(course) => "{heading}to the {@kind.words} on the {course.old_name()}"
+  }
+}
