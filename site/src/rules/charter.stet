@@ -1,0 +1,70 @@
+// A charter, which can't be made unless it keeps the rules.
+import ./circuit { after, is_simple_loop }
+import ./clause { Clause }
+import ./land { Land, Landmark }
+import ./point { Point }
+
+// Whether the clause fits the landmark numbered `target`, and no other that's in sight of `from`.
+pub fn singles_out(clause: Clause, land: Land, from: Point, target: Int) -> Bool {
+  claim result
+    == (0 <= target < land.landmarks.size and every id in 0..land.landmarks.size {
+      clause.fits(from, land.landmarks[id], land.ways) == (id == target)
+    })
+
+  for id in 0..land.landmarks.size {
+    if clause.fits(from, land.landmarks[id], land.ways) != (id == target) { return false }
+  }
+
+  0 <= target < land.landmarks.size
+}
+
+// `markers` are positions in the land's landmarks. Each has a corner, which is where it stands, and
+// a clause, which leads on from it to the next. The last clause leads back to the first marker.
+pub type Charter {
+  pub readonly land: Land,
+  pub readonly markers: List<Int>,
+  pub readonly corners: List<Point>,
+  pub readonly clauses: List<Clause>,
+}
+  claim @corners.size == @markers.size and @clauses.size == @markers.size
+  claim every step in 0..@markers.size {
+    0 <= @markers[step] < @land.landmarks.size
+      and @corners[step] == @land.landmarks[@markers[step]].at
+  }
+  // Each clause fits exactly one landmark within sight of its marker, and that's the next marker.
+  claim every step in 0..@markers.size {
+    singles_out(@clauses[step], @land, @corners[step], @markers[after(step, @markers.size)])
+  }
+  // Taken in order, the markers form one closed loop that never crosses itself.
+  claim is_simple_loop(@corners)
+
+// Gives none if the markers and clauses would break a rule.
+pub fn Charter.witnessed(
+  take land: Land,
+  take markers: List<Int>,
+  take clauses: List<Clause>,
+) -> Charter? {
+  if clauses.size != markers.size { return none }
+  if not markers.all(id => 0 <= id < land.landmarks.size) { return none }
+  corners = markers.map(id => land.landmarks[id].at)
+  if not is_simple_loop(corners) { return none }
+  for step in 0..markers.size {
+    if not singles_out(clauses[step], land, corners[step], markers[after(step, markers.size)]) {
+      return none
+    }
+  }
+
+  Charter { land, markers, corners, clauses }
+}
+
+// The landmark that a clause leads to.
+pub fn Charter.target(self, step: Int) -> Int { @markers[after(step, @markers.size)] }
+
+pub fn Charter.opening(self) -> Text { "First at the {@land.landmarks[@markers[0]].kind.words}." }
+
+pub fn Charter.sentence(self, step: Int) -> Text {
+  words = @clauses[step].words()
+  if step == @clauses.size - 1 { return "And so {words}, where it began." }
+  link = ["Then", "From there", "Thence", "And on"][step % 4]
+  "{link} {words}."
+}
