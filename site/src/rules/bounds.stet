@@ -1,0 +1,44 @@
+// A charter, together with the countryside that its land has become.
+import ./aging { Fate, Feature }
+import ./charter { Charter, singles_out }
+
+// The old landmarks keep their positions in `features`, and the modern things come after them.
+pub type Bounds { pub readonly charter: Charter, pub readonly features: List<Feature> }
+  claim @features.size >= @charter.land.landmarks.size
+  // Every old landmark can still be recognized, in the place where it stood.
+  claim every id in 0..@charter.land.landmarks.size {
+    @features[id].recognized() == @charter.land.landmarks[id]
+  }
+  // Nothing that has come since can be taken for one.
+  claim every id in @charter.land.landmarks.size..@features.size {
+    @features[id].recognized() is none
+  }
+
+// What happened to one landmark, and when.
+pub data History { fate: Fate, year: Int }
+
+pub fn Bounds.aged(take charter: Charter, histories: [History], newcomers: [Feature]) -> Bounds {
+  require histories.size == charter.land.landmarks.size
+  require newcomers.all(newcomer => newcomer.trace.was is none)
+
+  var features = List<Feature>()
+  for id, landmark in charter.land.landmarks {
+    features.push(Feature.left_by(landmark, histories[id].fate, histories[id].year))
+  }
+
+  features.extend(newcomers)
+  Bounds { charter, features }
+}
+
+// Whether someone who has kept to the bounds so far could take this feature for the next marker.
+pub fn Bounds.answers(self, step: Int, id: Int) -> Bool {
+  landmark = @features[id].recognized() else return false
+  @charter.clauses[step].fits(@charter.corners[step], landmark, @charter.land.ways)
+}
+
+// The harm to rule out is a puzzle that has no answer, or two. Going only by what can be seen
+// today, each clause is answered by the next marker and by nothing else.
+pub proof fn has_one_answer(bounds: Bounds, step: Int, id: Int) {
+  require 0 <= step < bounds.charter.clauses.size and 0 <= id < bounds.features.size
+  claim bounds.answers(step, id) == (id == bounds.charter.target(step))
+}
