@@ -1,0 +1,71 @@
+import ../rules/aging { Feature }
+import ../rules/description { describe }
+import ../rules/land { Way }
+import ../rules/point { Point }
+
+const compass = [
+  "north", "north-east", "east", "south-east", "south", "south-west", "west", "north-west",
+]
+
+// Reads a sentence as a person would, with a protractor. It shares no code with `Clause.fits`.
+fn could_be_meant(sentence: Str, from: Point, feature: Feature, ways: [Way]) -> Bool {
+  kind = feature.trace.was else return false
+  (east, north) = (F64(feature.at.x - from.x), F64(from.y - feature.at.y))
+  if not sentence.contains("to the {kind.words}") or not (0.0 < east.hypot(north) <= 330.0) {
+    return false
+  }
+
+  for index, word in compass {
+    off = (east.atan2(north).to_degrees() - F64(index) * 45.0 + 180.0).floor_mod(360.0) - 180.0
+    if sentence.contains(" {word} ") and off.abs() > 67.4 { return false }
+  }
+
+  for way in ways {
+    name = way.course.old_name()
+    if sentence.contains("the {name}") and not way.through.has(feature.at) { return false }
+    if sentence.contains("along the {name}") and not way.through.has(from) { return false }
+  }
+
+  true
+}
+
+fn follow_the_words(parish: Parish) {
+  (charter, features) = (parish.bounds.charter, parish.bounds.features)
+  var here = charter.corners[0], visited = List<Point>()
+  for step in 0..charter.clauses.size {
+    visited.push(here)
+    sentence = charter.sentence(step)
+    meant = features.filter(feature => could_be_meant(sentence, here, feature, charter.land.ways))
+    expect meant.size == 1
+    here = meant[0].at
+  }
+
+  expect here == charter.corners[0] and visited == charter.corners
+}
+
+test "every parish can be made, and its written words lead once round its bounds" {
+  set_time_limit(300s)
+  for number in 1..=parish_count { follow_the_words(Parish(number)) }
+}
+
+test "a parish's features suit their places and their dates" (number: ParishNumber) {
+  made = Parish(number)
+  for feature in made.bounds.features {
+    is_in_water = made.terrain.brooks.any(brook => brook.through.has(feature.at))
+    is_on_lane = made.terrain.lanes.any(lane => lane.has(feature.at))
+    expect is_in_water == (feature.trace.was?.needs_water else false)
+    expect is_on_lane == (feature.trace == :road_bridge)
+    expect made.year < feature.since <= today
+    if feature.trace.was is none and feature.trace != :scarecrow {
+      expect describe(feature.trace).contains("{feature.since}")
+    }
+  }
+}
+
+test "most markers have vanished" {
+  traces = List
+    .filled_by(40, index => Parish(index + 1).bounds)
+    .flat_map(it => it.charter.markers.map(id => it.features[id]))
+  vanished = traces.count(feature => feature.in_year(1000) != feature.trace)
+  expect vanished * 4 > traces.size * 3
+}
