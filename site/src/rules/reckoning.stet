@@ -1,0 +1,68 @@
+// Lays the player's circuit over the true one.
+import ./bounds { Bounds }
+import ./circuit { leg_of }
+import ./point { Point }
+import ./walk { Walk }
+
+const square_yards_an_acre = 4840
+const plot_yards = 5  // The land is measured by counting square plots of this size.
+
+// The first marker is given, so it isn't among those `sought`. Land is `lost` if she left it out of
+// the parish, and `taken` if she brought it in from a neighbour's.
+pub data Reckoning { found: Int, sought: Int, acres: Int, acres_lost: Int, acres_taken: Int }
+
+pub fn corners_walked(walk: Walk, bounds: Bounds) -> List<Point> {
+  walk.marks.map(id => bounds.features[id].at)
+}
+
+// The first clause that she answered wrongly, if there's one.
+pub fn first_mistake(walk: Walk, bounds: Bounds) -> Int? {
+  for step in 0..walk.step() {
+    if not bounds.answers(step, walk.marks[step + 1]) { return step }
+  }
+
+  none
+}
+
+pub fn reckon(walk: Walk, bounds: Bounds) -> Reckoning {
+  var found = 0
+  for step in 0..walk.step() {
+    if bounds.answers(step, walk.marks[step + 1]) { found += 1 }
+  }
+
+  (truth, hers) = (bounds.charter.corners, corners_walked(walk, bounds))
+  Reckoning {
+    found,
+    sought: truth.size - 1,
+    acres: acres_within(truth, []),
+    acres_lost: acres_within(truth, hers),
+    acres_taken: acres_within(hers, truth),
+  }
+}
+
+// How much land is inside one loop and outside another, to the nearest acre.
+fn acres_within(inside: [Point], outside: [Point]) -> Int {
+  (xs, ys) = (inside.map(at => at.x), inside.map(at => at.y))
+  var plots = 0
+  for y in (ys.min() else 0)..(ys.max() else 0) by plot_yards {
+    for x in (xs.min() else 0)..(xs.max() else 0) by plot_yards {
+      plot = Point { x: x + plot_yards / 2, y: y + plot_yards / 2 }
+      if encloses(inside, plot) and not encloses(outside, plot) { plots += 1 }
+    }
+  }
+
+  (plots * plot_yards * plot_yards + square_yards_an_acre / 2) / square_yards_an_acre
+}
+
+// A place is inside a loop if a line going east from it crosses an odd number of legs.
+fn encloses(corners: [Point], place: Point) -> Bool {
+  var is_inside = false
+  for index in 0..corners.size {
+    leg = leg_of(corners, index)
+    (top, bottom) = if leg.from.y < leg.to.y { (leg.from, leg.to) } else { (leg.to, leg.from) }
+    is_to_the_east = (place.x - top.x) * (bottom.y - top.y) < (bottom.x - top.x) * (place.y - top.y)
+    if top.y <= place.y < bottom.y and is_to_the_east { is_inside = not is_inside }
+  }
+
+  is_inside
+}
