@@ -1,0 +1,13 @@
+// The whole parish as it looked in some year, to go inside an <svg>.
+import ../making/parish { Parish }
+import ./fields { Fields, Hedges }
+import ./village { Village }
+import ./ways { WayNames, Ways }
+
+pub view Landscape(parish: Parish, year: Int) {
+  <Fields fields={parish.terrain.fields} year={year}/>
+  <Hedges hedges={parish.terrain.hedges} year={year}/>
+  <Ways ways={parish.bounds.charter.land.ways} lanes={parish.terrain.lanes}/>
+  <WayNames ways={parish.bounds.charter.land.ways} year={year}/>
+  <Village name={parish.name} ground={parish.terrain} year={year}/>
+}
