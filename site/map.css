@@ -39,7 +39,7 @@
 .path-verge { stroke: #ece6bb; stroke-width: 12 }
 .path-tread { stroke: #8b6a40; stroke-width: 2; stroke-dasharray: 7 6 }
 
-.way-name, .village-name {
+.way-name, .field-name, .village-name {
   fill: var(--ink);
   stroke: #f5ecd4b0;
   stroke-width: 2.5;
@@ -51,18 +51,6 @@
 .way-name.wet { fill: #1f5568; letter-spacing: 1.2px }
 .village-name { font-size: 19px; font-variant: small-caps; letter-spacing: 2px }
 
-/* A picture is outlined in ink, and each of its shapes names what it's made of. */
-.picture {
-  fill: none;
-  stroke: var(--ink);
-  stroke-width: 1.1;
-  stroke-linecap: round;
-  stroke-linejoin: round;
-
-  .plaster { fill: #fbf5e2 }
-  .thatch { fill: #d6ae5c }
-  .brick { fill: #b9634a }
-  .slate { fill: #77808c }
-  .stone { fill: #c5c1b2 }
-  .dark-fill { fill: #3f3426 }
-}
+/* The pale ground under a feature sets it apart from mere scenery. */
+.clearing { fill: #fdf6dc; fill-opacity: 0.55 }
+.field-name { font-size: 11.5px; font-weight: bold; font-variant: small-caps; letter-spacing: 0.4px }

@@ -1,5 +1,6 @@
 @import "stet/look";
 @import "./map.css";
+@import "./pictures.css";
 
 @palette { color: #9c2f1f; gray: warm }
 

@@ -62,21 +62,43 @@ view Textures() {
       <path class="texture" d="M6 14q2-6 5-2q3-4 5 2M28 35q2-6 5-2q3-4 5 2"/>
       <path class="heather" d="M30 10h0M34 13h0M36 9h0M9 30h0M13 33h0"/>
     </pattern>
-    <pattern id="ley" width="26" height="26" patternUnits="userSpaceOnUse" patternTransform="rotate(-14)">
+    <pattern
+      id="ley"
+      width="26"
+      height="26"
+      patternUnits="userSpaceOnUse"
+      patternTransform="rotate(-14)"
+    >
       <rect class="mown" width="13" height="26"/>
     </pattern>
     <pattern id="wheat" width="20" height="26" patternUnits="userSpaceOnUse">
       <path class="texture" d="M5 11v-8m-2 1l2 3l2-3M15 24v-8m-2 1l2 3l2-3"/>
     </pattern>
-    <pattern id="barley" width="9" height="11" patternUnits="userSpaceOnUse" patternTransform="rotate(18)">
+    <pattern
+      id="barley"
+      width="9"
+      height="11"
+      patternUnits="userSpaceOnUse"
+      patternTransform="rotate(18)"
+    >
       <path class="texture" d="M4 2v5"/>
     </pattern>
-    <pattern id="plough" width="20" height="7" patternUnits="userSpaceOnUse" patternTransform="rotate(11)">
+    <pattern
+      id="plough"
+      width="20"
+      height="7"
+      patternUnits="userSpaceOnUse"
+      patternTransform="rotate(11)"
+    >
       <path class="texture" d="M0 3h20"/>
     </pattern>
     <g id="tree">
       <path fill="#4d4a2c" d="M-2 4h4v11h-4z"/>
-      <path fill="#53774a" stroke="#3d5a38" d="M-11 8a8 8 0 0 1-3-14a9 9 0 0 1 13-9a9 9 0 0 1 14 8a8 8 0 0 1-3 15q-10 4-21 0z"/>
+      <path
+        fill="#53774a"
+        stroke="#3d5a38"
+        d="M-11 8a8 8 0 0 1-3-14a9 9 0 0 1 13-9a9 9 0 0 1 14 8a8 8 0 0 1-3 15q-10 4-21 0z"
+      />
       <path fill="#6d9258" d="M-11-3a6 6 0 0 1 9-8a6 6 0 0 1 9 2q-6 9-18 6z"/>
     </g>
     <g id="sheep">

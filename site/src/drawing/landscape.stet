@@ -1,5 +1,6 @@
 // The whole parish as it looked in some year, to go inside an <svg>.
 import ../making/parish { Parish }
+import ./features { Features }
 import ./fields { Fields, Hedges }
 import ./village { Village }
 import ./ways { WayNames, Ways }
@@ -10,4 +11,5 @@ pub view Landscape(parish: Parish, year: Int) {
   <Ways ways={parish.bounds.charter.land.ways} lanes={parish.terrain.lanes}/>
   <WayNames ways={parish.bounds.charter.land.ways} year={year}/>
   <Village name={parish.name} ground={parish.terrain} year={year}/>
+  <Features features={parish.bounds.features} year={year}/>
 }

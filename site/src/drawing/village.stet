@@ -31,7 +31,13 @@ fn plots(ground: Terrain) -> List<Point> {
       for next in [lane.get(middle - 1), lane.get(middle + 1)] {
         at = ground.village.toward(next else continue, share)
         runs_east = (at.x - ground.village.x).abs() > (at.y - ground.village.y).abs()
-        places.extend(if runs_east { [at.moved(0, -18), at.moved(0, 42)] } else { [at.moved(-32, 0), at.moved(32, 0)] })
+        places.extend(
+          if runs_east {
+            [at.moved(0, -18), at.moved(0, 42)]
+          } else {
+            [at.moved(-32, 0), at.moved(32, 0)]
+          }
+        )
       }
     }
   }
@@ -43,15 +49,15 @@ view Cottage(is_tiled: Bool) {
   <path class="plaster" d="M-14 0v-13h28v13z"/>
   <path class="brick" d="M6-22v-8h4v8z"/>
   <path class={if is_tiled { "brick" } else { "thatch" }} d="M-17-12l5-13h24l5 13z"/>
-  <path class="dark-fill" d="M-2 0v-8h4v8zM-10-8h3v3h-3zM7-8h3v3h-3z"/>
+  <path class="dark_fill" d="M-2 0v-8h4v8zM-10-8h3v3h-3zM7-8h3v3h-3z"/>
 }
 
 view Church(has_tower: Bool) {
   <path class="stone" d="M-14 0v-17h44v17z"/>
   <path class="slate" d="M-16-16l3-13h40l6 13z"/>
-  <path class="dark-fill" d="M-6 0v-8q3-5 6 0v8zM8-6v-5q2-3 3 0v5zM19-6v-5q2-3 3 0v5z"/>
+  <path class="dark_fill" d="M-6 0v-8q3-5 6 0v8zM8-6v-5q2-3 3 0v5zM19-6v-5q2-3 3 0v5z"/>
   if has_tower {
     <path class="stone" d="M-30 0v-46h4v3h3v-3h4v3h3v-3h4v46z"/>
-    <path class="dark-fill" d="M-23-29v-6q2-4 4 0v6z"/>
+    <path class="dark_fill" d="M-23-29v-6q2-4 4 0v6z"/>
   }
 }

@@ -41,7 +41,9 @@ pub view WayNames(ways: [Way], year: Int) {
     for index, stretch in stretches(way) key index {
       <path id="way-{number}-{index}" fill="none" d={stretch}/>
       <text class="way-name" class.wet={way.course is :brook(_)} dy="-13">
-        <textPath href="#way-{number}-{index}" startOffset="50%">{name_in(year, way.course)}</textPath>
+        <textPath href="#way-{number}-{index}" startOffset="50%">
+          {name_in(year, way.course)}
+        </textPath>
       </text>
     }
   }

@@ -44,7 +44,7 @@ pub table describe(trace: Trace) -> Str {
   :wolf_pit        => "Its sides are sheer, and there's a post in the middle for the bait."
   :nettle_dell     => "Someone dug it as a trap. A boy once found a jaw here, with long fangs."
   :woolpit         => "It has nothing to do with wool. They trapped what ate the sheep."
-  :beacon          => "It stands on a pole on a knoll, ready to be lit."
+  :beacon          => "It stands on a pole on a knoll, and the fire is still lit on feast days."
   :trig_pillar     => "Its knoll can be seen for miles. The molehills are black with charcoal."
   :watchfire       => "This is high ground, where a blaze once warned of the Danes."
   :ford            => "Hoofprints go into the water on one side, and come out on the other."
