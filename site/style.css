@@ -1,6 +1,7 @@
 @import "stet/look";
 @import "./map.css";
 @import "./pictures.css";
+@import "./walk.css";
 
 @palette { color: #9c2f1f; gray: warm }
 

@@ -1,11 +1,8 @@
-import ./drawing/landscape { Landscape }
-import ./making/lattice { map_yards }
-import ./making/parish { Parish, today }
-
-var shown = Parish(2)
+import ./state/roaming
+import ./views/close_view { CloseView }
 
 view Page() {
-  <svg viewBox="0 0 {map_yards} {map_yards}" role="img" aria-label="The parish">
-    <Landscape parish={@shown} year={today}/>
-  </svg>
+  <div class="app light" on.keydown={roaming.hold_key(event)} on.keyup={roaming.release_key(event)}>
+    <main class="stage"><CloseView/></main>
+  </div>
 }

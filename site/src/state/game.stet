@@ -1,0 +1,4 @@
+// The parish that's being walked.
+import ../making/parish { Parish }
+
+pub var current = Parish(2)

@@ -1,0 +1,43 @@
+import test_tabs { css, wait }
+import ../playing { open_bramstow, wait_until_still, whereabouts }
+
+with test_tabs
+
+test "she walks while a key is held, and stops when it's let go" {
+  (key, east, south) = each(("left", -1, 0), ("right", 1, 0), ("up", 0, -1), ("s", 0, 1))
+  tab = open_bramstow()
+  start = whereabouts(tab)
+  tab.key_down(key)
+  wait(1s)
+  tab.key_up(key)
+  wait(2s)
+  expect whereabouts(tab).is_within(16, start.moved(east * 150, south * 150))
+}
+
+test "a click takes her to the very place that was clicked" {
+  tab = open_bramstow()
+  start = whereabouts(tab)
+  frame = tab.bounding_box(css(".close-view"))
+  yard = tab.bounding_box(css(".land")).width / 2040.0
+  tab.point_at(
+    css(".close-view"),
+    frame.width / 2.0 - 60.0 * yard,
+    frame.height / 2.0 - 20.0 * yard,
+  )
+  tab.pointer_down()
+  tab.pointer_up()
+  wait_until_still(tab)
+  expect whereabouts(tab).is_within(1, start.moved(-60, -20))
+}
+
+test "a held finger steers her, until the browser cancels the touch" {
+  tab = open_bramstow()
+  start = whereabouts(tab)
+  frame = tab.bounding_box(css(".close-view"))
+  tab.finger_down(css(".close-view"), frame.width / 2.0 - 40.0, frame.height / 2.0)
+  wait(2s)
+  tab.cancel_touch()
+  stopped = whereabouts(tab)
+  wait(1s)
+  expect stopped.x < start.x - 200 and whereabouts(tab) == stopped
+}

@@ -1,0 +1,50 @@
+// The country round the walker, who stays in the middle while the land slides under her.
+import ../drawing/figure { Figure }
+import ../drawing/landscape { Landscape }
+import ../making/lattice { map_yards }
+import ../making/parish { today }
+import ../state/game
+import ../state/roaming
+
+// How many yards east and south of the walker the pointer is. The scale is `--yard` in walk.css.
+fn yards_from_walker(event: PointerEvent) -> (F64, F64) {
+  yard = (event.width + event.height) / 1100.0
+  ((event.x - event.width / 2.0) / yard, (event.y - event.height / 2.0) / yard)
+}
+
+fn press(event: PointerEvent) {
+  if event.button != 0 { return }
+  (east, south) = yards_from_walker(event)
+  roaming.press_pointer(event.id, east, south)
+}
+
+fn drag(event: PointerEvent) {
+  (east, south) = yards_from_walker(event)
+  roaming.move_pointer(event.id, east, south)
+}
+
+fn percent(yards: F64) -> F64 { (yards * 100.0 / F64(map_yards)).round_to(3) }
+
+pub view CloseView() {
+  <div
+    class="close-view"
+    role="img"
+    aria-label="The country round you"
+    on.pointerdown={press(event)}
+    on.pointermove={drag(event)}
+    on.pointerup={roaming.release_pointer(event.id)}
+    on.pointercancel={roaming.release_pointer(event.id)}
+  >
+    // Sliding a whole layer saves the browser from painting the map again for each frame.
+    <div
+      class="land"
+      style.translate="{-percent(roaming.player.x)}% {-percent(roaming.player.y)}%"
+      style.width="calc({map_yards} * var(--yard))"
+    >
+      <svg viewBox="0 0 {map_yards} {map_yards}">
+        <Landscape parish={game.current} year={today}/>
+      </svg>
+    </div>
+    <Figure is_walking={roaming.is_moving} faces_west={roaming.player.faces_west}/>
+  </div>
+}
