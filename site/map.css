@@ -19,6 +19,11 @@
 .buttercups { stroke: #fbf0a0; stroke-width: 2.6; stroke-linecap: round }
 .heather { stroke: #a584a0; stroke-width: 3; stroke-linecap: round }
 .mown { fill: #ffffff1c }
+.tree-trunks { fill: #4d4a2c }
+.tree-crowns { fill: #53774a; stroke: #3d5a38; stroke-width: 2; paint-order: stroke }
+.tree-light { fill: #6d9258 }
+.fleeces { fill: #fbf8ec; stroke: #8d8a68; stroke-width: 0.6 }
+.faces { fill: #4a4234 }
 
 .hedges, .ways { fill: none; stroke-linecap: round; stroke-linejoin: round }
 .hedge-line { stroke: #5f7f48; stroke-width: 4 }

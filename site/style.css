@@ -2,6 +2,7 @@
 @import "./map.css";
 @import "./pictures.css";
 @import "./walk.css";
+@import "./sheet.css";
 
 @palette { color: #9c2f1f; gray: warm }
 
@@ -15,4 +16,31 @@
   --vellum: #f5ecd4;
   --rubric: #9c2f1f;
   --woad: #1f4585;
+}
+
+body { background: var(--vellum) }
+.app { color: var(--ink); --masthead: 2.9rem }
+.app :is(h1, h2, p) { margin: 0 }
+
+.masthead {
+  display: flex;
+  align-items: center;
+  gap: 0.25rem;
+  height: var(--masthead);
+  padding: 0 0.5rem 0 1rem;
+  background: #2f3a26;
+  color: var(--vellum);
+
+  h1 { flex: 1; font-size: 1.2rem; font-variant: small-caps; letter-spacing: 0.05em; white-space: nowrap }
+  button { color: inherit }
+  button:hover { background: #ffffff22 }
+}
+
+/* On a phone the sheet goes below the map, and its heading shows at the foot of the window. */
+.stage { position: relative; min-width: 0; height: calc(100svh - var(--masthead) - 3rem); min-height: 17rem; background: #d9cba5; outline: none }
+
+@media (min-width: 900px) {
+  .app > main { display: grid; grid-template: calc(100dvh - var(--masthead)) / 1fr 23rem }
+  .stage { height: auto }
+  .sheet { overflow-y: auto }
 }

@@ -1,7 +1,5 @@
 /* The close view, and what lies over it. */
 
-.stage { position: relative; min-width: 0; height: 100dvh; background: #d9cba5 }
-
 .close-view {
   /* A bigger window shows about the same ground, larger. close_view.stet does the same sum. */
   --yard: calc((100cqw + 100cqh) / 1100);
@@ -18,12 +16,14 @@
 }
 
 .land, .figure { position: absolute; left: 50%; top: 50% }
-.land { aspect-ratio: 1; outline: 5px double var(--faded-ink); will-change: translate }
-.land > svg { position: absolute; width: 100%; height: 100% }
+.land { aspect-ratio: 1; outline: 5px double var(--faded-ink); will-change: transform }
+.land > svg { position: absolute; width: 100%; height: 100%; contain: strict; pointer-events: none }
 
 .figure {
   width: calc(105 * var(--yard));
   translate: -50% -50%;
+  contain: paint;
+  will-change: scale;
 
   &.westward { scale: -1 1 }
   .coat { fill: #2f5fae }
@@ -40,3 +40,75 @@
 
 @keyframes stride { from { rotate: -32deg } to { rotate: 32deg } }
 @keyframes bob { 50% { translate: 0 -1px } }
+
+.haze { fill: #efe6cc; fill-opacity: 0.5; fill-rule: evenodd }
+.sight { fill: none; stroke: #fffdf3; stroke-width: 3; stroke-dasharray: 0 8; stroke-linecap: round }
+.walked { fill: none; stroke: var(--woad); stroke-linejoin: round; stroke-linecap: round }
+.overlay .walked { stroke-width: 2.5; stroke-dasharray: 7 6; opacity: 0.7 }
+
+.pin {
+  translate: 31px -24px;
+
+  circle { fill: var(--woad); stroke: #fffdf3; stroke-width: 1.5 }
+  text { fill: #fff; font-size: 11px; font-weight: bold; text-anchor: middle }
+}
+
+@media (prefers-reduced-motion: no-preference) {
+  .overlay .pin { animation: stamp 0.45s ease-out }
+}
+
+@keyframes stamp { from { scale: 4; opacity: 0 } 60% { scale: 0.85; opacity: 1 } }
+
+.slip {
+  padding: 0.7rem 1rem;
+  border: 1px solid #a8935f;
+  border-radius: var(--radius);
+  background: var(--vellum);
+  box-shadow: 0 3px 14px #2a1f0c40;
+}
+
+.banner, .underfoot { position: absolute; left: 0.6rem; right: 0.6rem; margin-inline: auto }
+
+.banner {
+  top: 0.6rem;
+  max-width: 36rem;
+  padding-bottom: 0.3rem;
+
+  .clause { font-size: 1.3rem; font-style: italic; line-height: 1.25 }
+  .clause::first-letter { color: var(--rubric); font-size: 1.3em; font-weight: bold }
+  .row { --gap: 0 }
+  .progress { color: var(--faded-ink); font-size: 0.85rem }
+}
+
+.underfoot { bottom: 0.6rem; max-width: 38rem }
+.strayed { display: flex; align-items: center; justify-content: space-between; gap: 1rem }
+
+.close-look {
+  display: grid;
+  grid-template-columns: 4.6rem 1fr auto;
+  align-items: center;
+  gap: 0.4rem 0.9rem;
+
+  h2 { font-size: 1.1rem }
+  p { line-height: 1.3 }
+  .remark { color: var(--woad); font-size: 0.9rem; font-style: italic }
+}
+
+.vignette { width: 100%; border-radius: 22%; background: #dde3b2 }
+
+@media (max-width: 560px) {
+  .slip { padding-inline: 0.7rem }
+  .banner .clause { font-size: 1.1rem }
+  .banner button { padding-inline: 0.35rem }
+  .close-look { grid-template-columns: 3.4rem 1fr; font-size: 0.92rem }
+  .close-look button { grid-column: 1 / -1 }
+}
+
+/* A phone on its side has no room above or below the walker, so the slips go on either side. */
+@media (max-height: 480px) and (min-width: 561px) {
+  .banner { right: 58% }
+  .banner .clause { font-size: 1.05rem }
+  .underfoot { left: 60% }
+  .close-look { grid-template-columns: 1fr; font-size: 0.9rem }
+  .close-look .vignette { display: none }
+}

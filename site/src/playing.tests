@@ -8,14 +8,41 @@ pub fn open_bramstow() -> BrowserTab {
   tab
 }
 
-// Where the walker is, going by how far the land has slid.
 pub fn whereabouts(tab: BrowserTab) -> Point {
-  style = tab.attribute(css(".land"), "style") else panic("the land has a style")
-  shares = (style.cut_text("translate:").1 else "").split('%').list()[..2]
-  yards = shares.map(share => (share.trim().to_float() else panic("{style}")) * -20.4)
-  Point.nearest_to(yards[0], yards[1])
+  place = tab.attribute(css(".land"), "data-walker") else ""
+  [x, y] = place.split(',').list().filter_map(it => it.to_int()) else panic("it's a pair")
+  Point { x, y }
 }
 
 pub fn wait_until_still(tab: BrowserTab) {
   expect becomes_true(30s, () => tab.count(css(".figure.walking")) == 0)
+}
+
+// What each of Bramstow's markers has become, from the second to the last.
+pub const answers = [
+  "An iron basket, 265 yards east",
+  "A split pollard, 278 yards south-east",
+  "Some tumbled stones on Grim's Dyke, 254 yards south-east",
+  "A boggy hollow on Grim's Dyke, 257 yards south",
+  "A dell of nettles, 239 yards south",
+  "A broad stump, 138 yards south-west",
+  "A clump of pines, 252 yards west",
+  "An odd gatepost on Salter's Path, 167 yards west",
+  "An orchard on Salter's Path, 286 yards north-west",
+  "A white thicket on Salter's Path, 301 yards west",
+  "A stone bridge on Harborne, 299 yards north-east",
+  "A ruin by the water on Harborne, 295 yards north",
+]
+
+pub fn visit(tab: BrowserTab, directions: Str) {
+  if not tab.is_visible(css(".look-around ul")) { tab.click(css(".look-around summary")) }
+  tab.click(css(".look-around button", showing: directions))
+  wait_until_still(tab)
+}
+
+pub fn beat_each(tab: BrowserTab, marks: [Str]) {
+  for directions in marks {
+    visit(tab, directions)
+    tab.click("Beat this mark")
+  }
 }

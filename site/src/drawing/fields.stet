@@ -1,7 +1,9 @@
 // The patchwork of fields and hedges.
 import ../making/terrain { Cover, Field, Hedge }
 import ../rules/point { Point }
-import ./paths { pairs, straight }
+import ./paths { pair, pairs, straight }
+
+const crown = "m-11 8a8 8 0 0 1-3-14a9 9 0 0 1 13-9a9 9 0 0 1 14 8a8 8 0 0 1-3 15q-10 4-21 0z"
 
 pub view Fields(fields: [Field], year: Int) {
   <Textures/>
@@ -13,16 +15,28 @@ pub view Fields(fields: [Field], year: Int) {
 view Ground(corners: [Point], cover: Cover) {
   <polygon class="ground cover-{cover.name}" points={pairs(corners)}/>
   if cover == :wood {
-    for index, at in scatter(corners, 4) key index { <use href="#tree" x={at.x} y={at.y}/> }
+    <Trees places={scatter(corners, 5)}/>
   } else {
     <polygon class="texture-{cover.name}" points={pairs(corners)}/>
   }
   if cover == :pasture {
-    for index, at in scatter(corners, 4) if (at.x + at.y) % 5 == 0 key index {
-      <use href="#sheep" x={at.x} y={at.y}/>
-    }
+    <Sheep places={scatter(corners, 4).filter(at => (at.x + at.y) % 5 == 0)}/>
   }
 }
+
+view Trees(places: [Point]) {
+  <path class="tree-trunks" d={repeated("m-2 4h4v11h-4z", places)}/>
+  <path class="tree-crowns" d={repeated(crown, places)}/>
+  <path class="tree-light" d={repeated("m-11-3a6 6 0 0 1 9-8a6 6 0 0 1 9 2q-6 9-18 6z", places)}/>
+}
+
+view Sheep(places: [Point]) {
+  <path class="fleeces" d={repeated("m-5 0a5 3.3 0 1 0 10 0a5 3.3 0 1 0-10 0", places)}/>
+  <path class="faces" d={repeated("m-3 3h1v2h-1zm5 0h1v2h-1zm2-3a1.7 1.7 0 1 0 0-.1z", places)}/>
+}
+
+// One path for many copies of a shape is far quicker to paint than an element for each.
+fn repeated(shape: Str, places: [Point]) -> Text { places.map(at => "M{pair(at)}{shape}").join("") }
 
 // Places in uneven rows across a field, from north to south so that nearer things are in front.
 fn scatter(corners: [Point], rows: Int) -> List<Point> {
@@ -92,19 +106,5 @@ view Textures() {
     >
       <path class="texture" d="M0 3h20"/>
     </pattern>
-    <g id="tree">
-      <path fill="#4d4a2c" d="M-2 4h4v11h-4z"/>
-      <path
-        fill="#53774a"
-        stroke="#3d5a38"
-        d="M-11 8a8 8 0 0 1-3-14a9 9 0 0 1 13-9a9 9 0 0 1 14 8a8 8 0 0 1-3 15q-10 4-21 0z"
-      />
-      <path fill="#6d9258" d="M-11-3a6 6 0 0 1 9-8a6 6 0 0 1 9 2q-6 9-18 6z"/>
-    </g>
-    <g id="sheep">
-      <path stroke="#4a4234" d="M-2.5 2v3M2.5 2v3"/>
-      <ellipse fill="#fbf8ec" stroke="#8d8a68" stroke-width="0.6" rx="5" ry="3.3"/>
-      <circle fill="#4a4234" cx="5.3" cy="0.6" r="1.7"/>
-    </g>
   </defs>
 }

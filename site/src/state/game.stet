@@ -1,4 +1,22 @@
-// The parish that's being walked.
+// The parish that's being walked, and the player's circuit of it.
 import ../making/parish { Parish }
+import ../rules/aging { Feature }
+import ../rules/reckoning { corners_walked }
+import ../rules/walk { Walk }
 
 pub var current = Parish(2)
+pub var circuit = fresh_walk(@current)
+
+// Where her marks are, in the order that she beat them.
+pub live corners = corners_walked(@circuit, @current.bounds)
+pub live last_corner = @corners[@corners.size - 1]
+
+fn fresh_walk(place: Parish) -> Walk {
+  Walk(place.bounds.charter.markers[0], place.bounds.charter.clauses.size)
+}
+
+pub fn feature(id: Int) -> Feature { @current.bounds.features[id] }
+
+pub fn beat(id: Int) { @circuit.beat(id) }
+
+pub fn take_back() { @circuit.take_back() }

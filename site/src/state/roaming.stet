@@ -16,8 +16,9 @@ var press: Press? = none
 
 pub live is_moving = @player.goal is not none or @press is not none or not @held_keys.is_empty()
 
-// The feature that she's near enough to look at.
-pub live nearby = feature_near(@player.at())
+// The feature that she's looking at. One that she only passes on her way somewhere doesn't count,
+// or its button could appear just as the next click came.
+pub live nearby = if @player.goal is none { feature_near(@player.at()) } else { none }
 
 fn feature_near(place: Point) -> Int? {
   try game.current.bounds.features.find_where(feature => feature.at.is_within(reach, place))

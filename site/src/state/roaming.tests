@@ -30,6 +30,21 @@ test "a click takes her to the very place that was clicked" {
   expect whereabouts(tab).is_within(1, start.moved(-60, -20))
 }
 
+test "a click on a feature's picture takes her to look at it" {
+  tab = open_bramstow()
+  frame = tab.bounding_box(css(".close-view"))
+  beacon = tab.bounding_box(css(".feature[transform='translate(1159 560)']"))
+  tab.point_at(
+    css(".close-view"),
+    beacon.x + beacon.width / 2.0 - frame.x,
+    beacon.y + 20.0 - frame.y,
+  )
+  tab.pointer_down()
+  tab.pointer_up()
+  wait_until_still(tab)
+  expect tab.texts(css(".close-look h2")) == ["An iron basket"]
+}
+
 test "a held finger steers her, until the browser cancels the touch" {
   tab = open_bramstow()
   start = whereabouts(tab)

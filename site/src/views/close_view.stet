@@ -1,6 +1,8 @@
 // The country round the walker, who stays in the middle while the land slides under her.
 import ../drawing/figure { Figure }
 import ../drawing/landscape { Landscape }
+import ../drawing/overlays { Pins, SightRing }
+import ../drawing/paths { pair, pairs }
 import ../making/lattice { map_yards }
 import ../making/parish { today }
 import ../state/game
@@ -38,13 +40,23 @@ pub view CloseView() {
     // Sliding a whole layer saves the browser from painting the map again for each frame.
     <div
       class="land"
-      style.translate="{-percent(roaming.player.x)}% {-percent(roaming.player.y)}%"
+      data-walker={pair(roaming.player.at())}
+      style.transform="translate({-percent(roaming.player.x)}%, {-percent(roaming.player.y)}%)"
       style.width="calc({map_yards} * var(--yard))"
     >
-      <svg viewBox="0 0 {map_yards} {map_yards}">
-        <Landscape parish={game.current} year={today}/>
-      </svg>
+      <Land/>
     </div>
     <Figure is_walking={roaming.is_moving} faces_west={roaming.player.faces_west}/>
   </div>
+}
+
+view Land() {
+  <svg viewBox="0 0 {map_yards} {map_yards}">
+    <Landscape parish={game.current} year={today}/>
+  </svg>
+  <svg class="overlay" viewBox="0 0 {map_yards} {map_yards}">
+    <SightRing from={game.last_corner}/>
+    <polyline class="walked" points={pairs(game.corners)}/>
+    <Pins places={game.corners}/>
+  </svg>
 }

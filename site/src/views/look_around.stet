@@ -1,0 +1,43 @@
+// What's in sight, in words, for someone who can't use the map or would sooner read.
+import ../rules/clause { is_in_sight }
+import ../rules/heading { Heading }
+import ../state/game
+import ../state/roaming
+
+pub view LookAround() {
+  <details class="look-around">
+    <summary>"In sight of your last mark"</summary>
+    <ul>
+      for id in in_sight() {
+        <li><button class="link" on.click={go_to(id)}>{directions_to(id)}</button></li>
+      }
+    </ul>
+  </details>
+}
+
+// They're in order round the compass, since the order of their ids would give the markers away.
+fn in_sight() -> List<Int> {
+  List
+    .filled_by(game.current.bounds.features.size, id => id)
+    .filter(id => is_in_sight(game.last_corner, game.feature(id).at))
+    .sorted_by(id => (Int(heading_to(id)), yards_to(id)))
+}
+
+fn heading_to(id: Int) -> Heading { Heading.between(game.last_corner, game.feature(id).at) }
+
+fn yards_to(id: Int) -> Int {
+  game.last_corner.distance_to(game.feature(id).at).round().to_int_clamped()
+}
+
+fn directions_to(id: Int) -> Text {
+  seen = game.feature(id)
+  ways = game.current.bounds.charter.land.ways.filter(way => way.through.has(seen.at))
+  beside = ways.map(way => " on {way.course.new_name()}").join(" and")
+  "{seen.title()}{beside}, {yards_to(id)} yards {heading_to(id).word}"
+}
+
+fn go_to(id: Int) {
+  roaming.walk_to(id)
+  Window.focus("stage")
+  Window.scroll_into_view("stage")
+}

@@ -1,0 +1,60 @@
+import test_tabs { css, wait }
+import ../playing { answers, beat_each, open_bramstow, visit, wait_until_still }
+
+with test_tabs
+
+test "she begins at the first marker, with the whole charter to read" {
+  tab = open_bramstow()
+  expect tab.texts(css(".clause")) == ["Then east to the beacon."]
+  expect tab.texts(css(".remark")) == ["This was the forked oak, where the bounds begin and end."]
+  expect not tab.is_visible("Beat this mark") and tab.is_disabled("Take back")
+
+  lines = tab.texts(css(".clauses .words"))
+  expect lines.size == 14 and lines[0] == "First at the forked oak."
+  expect lines[11] == "Thence north-east to the ford on the Hart's Bourne."
+  expect lines[13] == "And so north-east to the forked oak, where it began."
+}
+
+test "beating a mark moves on the clause, the line and the ring of sight" {
+  tab = open_bramstow()
+  beat_each(tab, answers[..1])
+  expect tab.texts(css(".clause")) == ["From there south-east to the great willow."]
+  expect tab.texts(css("[aria-current] .words")) == tab.texts(css(".clause"))
+  expect tab.is_visible("Clause 2 of 13") and tab.is_visible("You beat this for clause 1.")
+  expect tab.texts(css(".gloss")) == ["A pair of stumps", "An iron basket"]
+  expect tab.attribute(css(".overlay .walked"), "points") == "914,460 1159,560"
+  expect ["cx", "cy", "r"].filter_map(it => tab.attribute(css(".overlay .sight"), it))
+    == ["1159", "560", "330"]
+  expect not tab.is_visible("Beat this mark")
+}
+
+test "a wrong mark is accepted without a word, and can be taken back" {
+  tab = open_bramstow()
+  beat_each(tab, ["A pylon"])
+  expect tab.is_visible("Clause 2 of 13")
+  tab.click("Take back")
+  expect tab.is_visible("Clause 1 of 13") and tab.texts(css(".gloss")) == ["A pair of stumps"]
+  expect tab.is_visible("Beat this mark")
+}
+
+test "if she strays out of sight, she's offered the way back" {
+  tab = open_bramstow()
+  tab.key_down("down")
+  wait(3s)
+  tab.key_up("down")
+  tab.click("Go back to it")
+  wait_until_still(tab)
+  expect tab.texts(css(".close-look h2")) == ["A pair of stumps"]
+}
+
+test "for the last clause, only the start will do" {
+  set_time_limit(120s)
+  tab = open_bramstow()
+  beat_each(tab, answers)
+  visit(tab, "A tall house")
+  expect tab.is_visible("The last clause leads back to where you began.")
+  expect not tab.is_visible("Close the circuit")
+  tab.click("Go to the start")
+  wait_until_still(tab)
+  expect tab.is_visible("Close the circuit")
+}
