@@ -45,3 +45,5 @@
   ul { margin: 0; padding: 0; list-style: none }
   button { padding-block: 0.15rem; text-align: start; white-space: normal }
 }
+
+.give-up { display: flex; margin: 0.5rem auto 0; color: var(--faded-ink) }

@@ -3,6 +3,7 @@
 @import "./pictures.css";
 @import "./walk.css";
 @import "./sheet.css";
+@import "./ending.css";
 
 @palette { color: #9c2f1f; gray: warm }
 

@@ -46,3 +46,8 @@ pub fn beat_each(tab: BrowserTab, marks: [Str]) {
     tab.click("Beat this mark")
   }
 }
+
+pub fn give_up(tab: BrowserTab) {
+  tab.click("Give up and see the bounds")
+  tab.click("Give up")
+}

@@ -1,5 +1,6 @@
 // What's drawn over the land: the player's marks and track, and how far she can see.
 import ../making/lattice { map_yards }
+import ../rules/charter { Charter }
 import ../rules/point { Point, sight }
 import ./paths { pairs, placed }
 
@@ -25,4 +26,21 @@ pub view Pins(places: [Point]) {
 
 pub fn pin_label(number: Int) -> Text {
   if number == 0 { "✠" } else { "{number}" }
+}
+
+pub view TrueBounds(corners: [Point]) {
+  <path class="haze" d="M0 0H{map_yards}V{map_yards}H0zM{pairs(corners)}z"/>
+  <polygon class="true-bounds" pathLength="1" points={pairs(corners)}/>
+}
+
+// What the charter calls each of its markers. A name has a word to a line, to clear its neighbours.
+pub view TrueNames(of: Charter) {
+  for number, id in of.markers key number {
+    marker = of.land.landmarks[id]
+    (first, second) = marker.kind.words.cut(' ')
+    <text class="true-name" x={marker.at.x} y={marker.at.y + 54}>
+      "{pin_label(number)} {first} "
+      if second is some(word) { <tspan x={marker.at.x} dy="24">{word}</tspan> }
+    </text>
+  }
 }

@@ -20,3 +20,5 @@ pub fn feature(id: Int) -> Feature { @current.bounds.features[id] }
 pub fn beat(id: Int) { @circuit.beat(id) }
 
 pub fn take_back() { @circuit.take_back() }
+
+pub fn give_up() { @circuit.give_up() }

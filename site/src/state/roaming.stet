@@ -43,7 +43,7 @@ table direction_of(code: Str) -> (F64, F64)? {
 pub fn hold_key(event: KeyEvent) {
   // A Mac doesn't report the keys that are let go while Command is down.
   if event.ctrl or event.meta or event.alt { return let_go() }
-  if direction_of(event.code) is none { return }
+  if direction_of(event.code) is none or game.circuit.is_over { return }
   event.prevent_default()
   @held_keys.add(event.code)
 }
@@ -83,7 +83,7 @@ task let_go_on_blur {
 }
 
 task move {
-  run while @is_moving
+  run while @is_moving and not game.circuit.is_over
 
   var last_frame = await Window.next_frame()
   loop {

@@ -1,5 +1,6 @@
 // The screen for the walk itself.
 import icons { Icon }
+import widgets/dialog
 import ../drawing/features { Vignette }
 import ../rules/clause { is_in_sight }
 import ../rules/description { describe }
@@ -32,7 +33,25 @@ pub view Walking() {
       }
     </div>
   </section>
-  <aside class="sheet"><CharterSheet/><LookAround/></aside>
+  <aside class="sheet">
+    <CharterSheet/>
+    <LookAround/>
+    <button class="ghost small give-up" on.click={await give_up()}>
+      "Give up and see the bounds"
+    </button>
+  </aside>
+}
+
+fn give_up() {
+  detail = "Your circuit will be closed as it stands, and laid over the true one."
+  if await dialog.confirm(
+    "End the walk here?",
+    detail: detail,
+    accept: "Give up",
+    decline: "Keep walking",
+  ) {
+    game.give_up()
+  }
 }
 
 view CurrentClause() {

@@ -1,0 +1,55 @@
+// The screen for when the walk is over.
+import ../drawing/features { Vignette }
+import ../rules/aging { trace_left_by }
+import ../rules/reckoning { Reckoning, reckon }
+import ../state/game
+import ./survey_map { SurveyMap }
+
+pub view Ending() {
+  live tally = reckon(game.circuit, game.current.bounds)
+
+  <SurveyMap/>
+  <aside class="sheet">
+    <h2>{verdict(@tally)}</h2>
+    <p class="grant">"The parish of {game.current.name} has {@tally.acres} acres."</p>
+    <dl class="tally">
+      <div><dt>"markers found"</dt><dd>"{@tally.found} of {@tally.sought}"</dd></div>
+      <div><dt>"acres given away"</dt><dd>"{@tally.acres_lost}"</dd></div>
+      <div><dt>"acres taken from neighbours"</dt><dd>"{@tally.acres_taken}"</dd></div>
+    </dl>
+    <ol class="clauses answers">
+      for step in 0..@tally.sought { <Answer step={step}/> }
+    </ol>
+  </aside>
+}
+
+fn verdict(tally: Reckoning) -> Text {
+  if tally.found == tally.sought { return "The bounds are truly beaten" }
+  if tally.found * 4 >= tally.sought * 3 { return "Near enough for the vicar" }
+  if tally.found * 3 >= tally.sought { return "The neighbours will go to law" }
+  "The parish has been mislaid"
+}
+
+// One marker as it was and as it is, and what the player made of it.
+view Answer(step: Int) {
+  live target = game.current.bounds.charter.target(step)
+  live kind = game.current.bounds.charter.land.landmarks[@target].kind
+  live beaten = game.circuit.marks.get(step + 1)
+
+  <li>
+    <Vignette thing={trace_left_by(@kind, :endured)}/>
+    <Vignette thing={game.feature(@target).trace}/>
+    <div>
+      <p class="words"><b>"{step + 1}. The {@kind.words}"</b></p>
+      <p class="now">{game.feature(@target).title()}</p>
+      <p class="outcome" class.found={@beaten == @target}>{outcome(@beaten, @target)}</p>
+    </div>
+  </li>
+}
+
+fn outcome(beaten: Int?, target: Int) -> Text {
+  id = beaten else return "Not reached"
+  if id == target { return "Found" }
+  yards = game.feature(id).at.distance_to(game.feature(target).at).to_fixed(0)
+  "You beat “{game.feature(id).title()}”, {yards} yards off"
+}

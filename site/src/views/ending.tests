@@ -1,0 +1,59 @@
+import test_tabs { css }
+import ../playing { answers, beat_each, give_up, open_bramstow, visit }
+
+with test_tabs
+
+const true_corners = "914,460 1159,560 1329,780 1495,972 1536,1226 1596,1457 1487,1542 1241,1486"
+  + " 1074,1477 822,1342 543,1229 663,955 703,663"
+
+test "a true walk lies exactly on the bounds" {
+  set_time_limit(180s)
+  tab = open_bramstow()
+  beat_each(tab, answers)
+  visit(tab, "A pair of stumps, 293 yards north-east")
+  tab.click("Close the circuit")
+  expect tab.is_visible("The bounds are truly beaten")
+  expect tab.texts(css(".tally dd")) == ["12 of 12", "0", "0"]
+  expect tab.attribute(css(".true-bounds"), "points") == true_corners
+  expect tab.attribute(css(".survey .walked"), "points") == true_corners
+}
+
+// The areas here were worked out by the shoelace formula.
+test "a walk that goes wrong and is given up is shown as it was walked" {
+  tab = open_bramstow()
+  beat_each(tab, [answers[0], "A pylon"])
+  give_up(tab)
+  expect tab.is_visible("The parish of Bramstow has 146 acres.")
+  expect tab.attribute(css(".survey .walked"), "points") == "914,460 1159,560 989,548"
+  expect tab.attribute(css(".true-bounds"), "points") == true_corners
+  expect tab.texts(css(".tally dd")) == ["1 of 12", "144", "0"]
+  expect tab.texts(css(".outcome"))[..3]
+    == ["Found", "You beat “A pylon”, 412 yards off", "Not reached"]
+  expect tab.texts(css(".answers .words"))[10] == "11. The ford"
+  expect tab.texts(css(".answers .now"))[10] == "A stone bridge"
+  expect tab.texts(css(".true-name"))[..2] == ["✠ forked oak", "1 beacon"]
+}
+
+test "she can think better of giving up" {
+  tab = open_bramstow()
+  tab.click("Give up and see the bounds")
+  tab.click("Keep walking")
+  expect tab.is_visible("Clause 1 of 13") and tab.count(css(".true-bounds")) == 0
+}
+
+test "turning back the years raises the oak, takes down the pylons and restores the names" {
+  tab = open_bramstow()
+  give_up(tab)
+  (start, pylons) = (css(".feature[transform='translate(914 460)']"), css("[data-trace=pylon]"))
+  expect tab.attribute(start, "data-trace") == "twin_stumps" and tab.count(pylons) > 0
+  tab.type("Turn back the years", "995")
+  expect tab.attribute(start, "data-trace") == "forked_oak" and tab.count(pylons) == 0
+  expect tab.texts(css(".way-name")).has("Hart's Bourne")
+}
+
+test "the verdict worsens below all, three quarters and a third" {
+  tally = Reckoning { found: 0, sought: 12, acres: 0, acres_lost: 0, acres_taken: 0 }
+  expect [12, 11, 9, 8, 4, 3].map(
+    found => "{verdict(Reckoning { ..tally, found }).cut_last(' ').1 else ""}"
+  ) == ["beaten", "vicar", "vicar", "law", "law", "mislaid"]
+}
