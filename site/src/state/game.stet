@@ -2,7 +2,7 @@
 import ../making/parish { Parish }
 import ../rules/aging { Feature }
 import ../rules/reckoning { corners_walked }
-import ../rules/walk { Walk }
+import ../rules/walk { Help, Walk }
 
 pub var current = Parish(2)
 pub var circuit = fresh_walk(@current)
@@ -20,5 +20,7 @@ pub fn feature(id: Int) -> Feature { @current.bounds.features[id] }
 pub fn beat(id: Int) { @circuit.beat(id) }
 
 pub fn take_back() { @circuit.take_back() }
+
+pub fn accept_help(step: Int, given: Help) { @circuit.accept_help(step, given) }
 
 pub fn give_up() { @circuit.give_up() }

@@ -2,6 +2,7 @@
 import ../drawing/features { Vignette }
 import ../rules/aging { trace_left_by }
 import ../rules/reckoning { Reckoning, reckon }
+import ../rules/walk { Help }
 import ../state/game
 import ./survey_map { SurveyMap }
 
@@ -42,14 +43,22 @@ view Answer(step: Int) {
     <div>
       <p class="words"><b>"{step + 1}. The {@kind.words}"</b></p>
       <p class="now">{game.feature(@target).title()}</p>
-      <p class="outcome" class.found={@beaten == @target}>{outcome(@beaten, @target)}</p>
+      <p class="outcome" class.found={@beaten == @target}>
+        {outcome(@beaten, @target, game.circuit.help[step])}
+      </p>
     </div>
   </li>
 }
 
-fn outcome(beaten: Int?, target: Int) -> Text {
+fn outcome(beaten: Int?, target: Int, help: Help) -> Text {
   id = beaten else return "Not reached"
-  if id == target { return "Found" }
+  if id == target { return credit_for(help) }
   yards = game.feature(id).at.distance_to(game.feature(target).at).to_fixed(0)
   "You beat “{game.feature(id).title()}”, {yards} yards off"
+}
+
+table credit_for(help: Help) -> Str {
+  :unaided => "Found"
+  :told    => "Found, with advice"
+  :shown   => "The shepherd led you to it"
 }

@@ -7,6 +7,7 @@ import ../rules/description { describe }
 import ../rules/point { sight }
 import ../state/game
 import ../state/roaming
+import ../state/shepherd
 import ./charter_sheet { CharterSheet }
 import ./close_view { CloseView }
 import ./look_around { LookAround }
@@ -59,10 +60,17 @@ view CurrentClause() {
 
   <div class="slip banner">
     <p class="clause" role="status">{game.current.bounds.charter.sentence(@step)}</p>
+    <div aria-live="polite">
+      if shepherd.words is some(said) { <p class="advice">"“{said}”"</p> }
+    </div>
     <div class="row">
       <span class="progress">"Clause {@step + 1} of {game.circuit.help.size}"</span>
       <button class="ghost small end" disabled={@step == 0} on.click={game.take_back()}>
         <Icon name={icons.undo_2}/>"Take back"
+      </button>
+      <button class="ghost small" on.click={shepherd.ask()}>
+        <Icon name={icons.message_circle}/>
+        if shepherd.has_advised { "Have him lead" } else { "Ask the shepherd" }
       </button>
     </div>
   </div>

@@ -1,0 +1,38 @@
+import test_tabs { css }
+import ../playing { answers, beat_each, give_up, open_bramstow, wait_until_still }
+import ../rules/clause { Clause }
+
+test "he advises and then leads, and the reckoning remembers both" with test_tabs {
+  set_time_limit(90s)
+  tab = open_bramstow()
+  tab.click("Ask the shepherd")
+  expect tab.has_text(css(".advice"), "watchfires")
+  tab.click("Have him lead")
+  wait_until_still(tab)
+  tab.click("Beat this mark")
+  expect tab.count(css(".advice")) == 0
+
+  tab.click("Ask the shepherd")
+  beat_each(tab, answers[1..3])
+  give_up(tab)
+  expect tab.texts(css(".outcome"))[..3]
+    == ["The shepherd led you to it", "Found, with advice", "Found"]
+}
+
+test "he names the first wrong mark, but only when he's asked" with test_tabs {
+  set_time_limit(90s)
+  tab = open_bramstow()
+  beat_each(tab, [answers[0], "A pylon", "Some stone steps"])
+  expect tab.count(css(".advice")) == 0
+  tab.click("Ask the shepherd")
+  expect tab.has_text(css(".advice"), "You went wrong at clause 2.")
+  tab.click("Take back")
+  expect tab.has_text(css(".advice"), "You went wrong at clause 2.")
+  tab.click("Take back")
+  expect tab.has_text(css(".advice"), "pollards")
+}
+
+test "he knows what a brook is called now" {
+  expect advice_on(Clause { kind: :ford, via: :on(:brook(:hart)) })
+    .ends_with("We call the Hart's Bourne Harborne now.")
+}
