@@ -80,6 +80,8 @@
   dt { color: var(--faded-ink); font-size: 0.82rem; line-height: 1.15 }
 }
 
+.onward { justify-content: center }
+
 .answers {
   li { align-items: center; gap: 0.3rem; padding-inline: 0; font-size: 0.92rem; line-height: 1.2 }
   li > div { margin-left: 0.4rem }

@@ -23,6 +23,8 @@ body { background: var(--vellum) }
 .app { color: var(--ink); --masthead: 2.9rem }
 .app :is(h1, h2, p) { margin: 0 }
 
+.app dialog { border: 1px solid #a8935f; background: var(--vellum); color: var(--ink) }
+
 .masthead {
   display: flex;
   align-items: center;

@@ -1,12 +1,22 @@
+// The page's frame, which shows either the walk or its ending.
+import icons { Icon }
+import site
 import widgets/dialog
+import widgets/toasts
 import ./state/game
 import ./state/roaming
+import ./state/visit
 import ./views/ending { Ending }
+import ./views/parish_chooser { ParishChooser }
 import ./views/walking { Walking }
+
+const config = site.Config { base: "./" }
+
+var is_choosing = false
 
 // On a phone, the buttons that change the screen are below the map.
 task show_new_screen {
-  restart on game.circuit.is_over
+  restart on visit.number, game.circuit.is_over
 
   Window.focus("stage")
   Window.scroll("html", 0, 0)
@@ -14,10 +24,19 @@ task show_new_screen {
 
 view Page() {
   <div class="app light" on.keydown={roaming.hold_key(event)} on.keyup={roaming.release_key(event)}>
-    <header class="masthead"><h1>"Beating the Bounds"</h1></header>
-    <main>
-      if game.circuit.is_over { <Ending/> } else { <Walking/> }
-    </main>
+    <header class="masthead">
+      <h1>"Beating the Bounds"</h1>
+      <button class="ghost small" aria-label="Parishes" on.click={@is_choosing = true}>
+        <Icon name={icons.map}/><span class="wide-only">"Parishes"</span>
+      </button>
+    </header>
+    if visit.number is some(number) {
+      <main key={number}>
+        if game.circuit.is_over { <Ending/> } else { <Walking/> }
+      </main>
+    }
+    if @is_choosing { <ParishChooser on.close={@is_choosing = false}/> }
     <dialog.ConfirmDialog/>
+    <toasts.ToastList/>
   </div>
 }

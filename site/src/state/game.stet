@@ -1,18 +1,20 @@
 // The parish that's being walked, and the player's circuit of it.
 import ../making/parish { Parish }
 import ../rules/aging { Feature }
+import ../rules/diary { fresh_walk }
 import ../rules/reckoning { corners_walked }
 import ../rules/walk { Help, Walk }
 
-pub var current = Parish(2)
-pub var circuit = fresh_walk(@current)
+pub var current = Parish(1)  // This stands in until the address has been read.
+pub var circuit = fresh_walk(@current.bounds)
 
 // Where her marks are, in the order that she beat them.
 pub live corners = corners_walked(@circuit, @current.bounds)
 pub live last_corner = @corners[@corners.size - 1]
 
-fn fresh_walk(place: Parish) -> Walk {
-  Walk(place.bounds.charter.markers[0], place.bounds.charter.clauses.size)
+pub fn begin(take place: Parish, take walked: Walk) {
+  @current = place
+  @circuit = walked
 }
 
 pub fn feature(id: Int) -> Feature { @current.bounds.features[id] }

@@ -10,7 +10,7 @@ const tap_seconds = 0.4  // A press that lasts longer than this steers her until
 // A pointer that's held down, and how many yards it is from the walker.
 data Press { id: Int, east: F64, south: F64, seconds: F64 = 0.0 }
 
-pub var player = Walker(beside(game.current.bounds.charter.corners[0]), map_yards)
+pub var player = Walker(starting_place(), map_yards)
 var held_keys = Set<Text>()
 var press: Press? = none
 
@@ -19,6 +19,16 @@ pub live is_moving = @player.goal is not none or @press is not none or not @held
 // The feature that she's looking at. One that she only passes on her way somewhere doesn't count,
 // or its button could appear just as the next click came.
 pub live nearby = if @player.goal is none { feature_near(@player.at()) } else { none }
+
+fn starting_place() -> Point { beside(game.current.bounds.charter.corners[0]) }
+
+// Puts her at the end of a saved track, or at the first marker if there's none.
+pub fn begin(saved: [Point]) {
+  var track = saved.filter(at => 0 <= at.x <= map_yards and 0 <= at.y <= map_yards)
+  @player = Walker(track.pop() else starting_place(), map_yards)
+  if not track.is_empty() { @player.track = track }
+  let_go()
+}
 
 fn feature_near(place: Point) -> Int? {
   try game.current.bounds.features.find_where(feature => feature.at.is_within(reach, place))

@@ -36,3 +36,5 @@ pub fn ask() {
     game.accept_help(step, :told)
   }
 }
+
+pub fn forget() { @faulted = [] }

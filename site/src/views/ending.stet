@@ -4,6 +4,7 @@ import ../rules/aging { trace_left_by }
 import ../rules/reckoning { Reckoning, reckon }
 import ../rules/walk { Help }
 import ../state/game
+import ../state/visit
 import ./survey_map { SurveyMap }
 
 pub view Ending() {
@@ -18,6 +19,10 @@ pub view Ending() {
       <div><dt>"acres given away"</dt><dd>"{@tally.acres_lost}"</dd></div>
       <div><dt>"acres taken from neighbours"</dt><dd>"{@tally.acres_taken}"</dd></div>
     </dl>
+    <div class="row onward">
+      <button class="primary" on.click={visit.go_elsewhere()}>"Walk another parish"</button>
+      <button on.click={visit.start_again()}>"Walk it again"</button>
+    </div>
     <ol class="clauses answers">
       for step in 0..@tally.sought { <Answer step={step}/> }
     </ol>

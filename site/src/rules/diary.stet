@@ -1,0 +1,49 @@
+// The walks that are kept between visits.
+import json { Json }
+import ./bounds { Bounds }
+import ./point { Point }
+import ./walk { Help, Walk }
+
+const most_entries = 20
+
+// `track` ends where she's standing.
+pub data Entry {
+  parish: Int,
+  marks: List<Int>,
+  help: List<Help>,
+  is_over: Bool,
+  track: List<Point>,
+}
+
+// There's at most one entry for each parish, and the newest is last.
+pub data Diary { entries: List<Entry> = [] }
+pub Diary is Json
+
+pub fn Diary.entry_for(self, parish: Int) -> Entry? {
+  @entries.last_where(it => it.parish == parish)
+}
+
+pub fn Diary.keep(edit self, entry: Entry) {
+  @entries.retain(it => it.parish != entry.parish)
+  @entries.push(entry)
+  if @entries.size > most_entries { @entries.remove_range(0, @entries.size - most_entries) }
+}
+
+pub fn fresh_walk(place: Bounds) -> Walk {
+  Walk(place.charter.markers[0], place.charter.clauses.size)
+}
+
+// Saved text can be edited, so this goes through the walk again and drops what makes no sense.
+pub fn Entry.replay(self, place: Bounds) -> Walk {
+  var replayed = fresh_walk(place)
+  for id in @marks {
+    if 0 <= id < place.features.size { replayed.beat(id) }
+  }
+
+  for step, given in @help {
+    if step < replayed.help.size { replayed.accept_help(step, given) }
+  }
+
+  if @is_over { replayed.give_up() }
+  replayed
+}

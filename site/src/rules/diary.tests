@@ -1,0 +1,35 @@
+import ./bounds { square_bounds }
+
+type FeatureId = Int where 0 <= it <= 5
+type Move = beat(FeatureId) | take_back | ask(Help) | give_up
+
+test "any walk is the same after it's replayed" (moves: List<Move>) {
+  var played = fresh_walk(square_bounds())
+  for move in moves {
+    match move {
+      :beat(id) => played.beat(id)
+      :take_back => played.take_back()
+      :ask(given) => played.accept_help(played.step(), given)
+      :give_up => played.give_up()
+    }
+  }
+
+  entry = Entry {
+    parish: 1,
+    marks: played.marks,
+    help: played.help,
+    is_over: played.is_over,
+    track: [],
+  }
+
+  expect entry.replay(square_bounds()) == played
+}
+
+test "the diary keeps the twenty parishes that were walked last" {
+  var kept = Diary {}
+  for parish in List.filled_by(20, index => index + 1) + [1, 21] {
+    kept.keep(Entry { parish, marks: [], help: [], is_over: false, track: [] })
+  }
+
+  expect kept.entries.size == 20 and kept.entry_for(2) is none and kept.entry_for(1) is not none
+}

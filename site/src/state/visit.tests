@@ -1,0 +1,77 @@
+import test_tabs { css, open_blank_tab, open_tab, wait }
+import ../playing { answers, beat_each, give_up, open_bramstow, whereabouts }
+
+with test_tabs
+
+test "a walk is taken up where it was left, even from the bare address" {
+  set_time_limit(90s)
+  tab = open_bramstow()
+  beat_each(tab, answers[..1])
+  tab.click("Ask the shepherd")
+  tab.visit("/")
+  expect tab.address() == "/?parish=2"
+  expect tab.is_visible("Clause 2 of 13") and tab.is_visible("Have him lead")
+  expect tab.texts(css(".close-look h2")) == ["An iron basket"]
+}
+
+test "each parish has its own walk, and Back returns to the last" {
+  set_time_limit(90s)
+  tab = open_bramstow()
+  beat_each(tab, answers[..1])
+  tab.click("Parishes")
+  tab.type("Parish number", "10000")
+  expect tab.is_disabled("Go")
+  tab.type("Parish number", "3")
+  tab.click("Go")
+  expect tab.is_visible("The bounds of Penley") and tab.is_disabled("Take back")
+  expect tab.texts(css(".close-look h2")) == ["A deep hole"]
+  tab.back()
+  expect tab.is_visible("The bounds of Bramstow") and tab.is_visible("Clause 2 of 13")
+}
+
+test "a finished walk stays finished, until she walks it again or moves on" {
+  set_time_limit(90s)
+  tab = open_bramstow()
+  beat_each(tab, answers[..1])
+  give_up(tab)
+  tab.reload()
+  tab.click("Walk it again")
+  expect tab.is_visible("Clause 1 of 13")
+  expect tab.texts(css(".close-look h2")) == ["A pair of stumps"]
+  give_up(tab)
+  tab.click("Walk another parish")
+  expect tab.address() != "/?parish=2" and tab.is_disabled("Take back")
+}
+
+test "a second tab keeps up with the first, and doesn't undo it" {
+  set_time_limit(90s)
+  (one, other) = (open_bramstow(), open_bramstow())
+  beat_each(one, answers[..1])
+  other.press("left")
+  wait(1s)
+  one.reload()
+  expect one.is_visible("Clause 2 of 13") and other.is_visible("Clause 2 of 13")
+}
+
+test "an address that names no parish leads to one that does" {
+  tab = open_tab("/?parish={each("0", "10000", "oak")}")
+  expect ParishNumber.of(tab.address().strip_prefix("/?parish=")?.to_int() else 0) is not none
+  expect tab.count(css(".clause")) == 1
+}
+
+test "a saved walk that has been tampered with is mended" {
+  tab = open_blank_tab()
+  entry =
+    `"parish":2,"marks":[7,7,-1,9000],"help":[],"is_over":false,"track":[{"x":9000000000000,"y":0}]`
+  tab.store(:local, "walks", `{"entries":[{` + entry + `}]}`)
+  tab.visit("/?parish=2")
+  expect tab.attribute(css(".overlay .walked"), "points") == "914,460 1241,1486"
+  expect whereabouts(tab).x == 874
+}
+
+test "the link that's copied names this parish" {
+  tab = open_bramstow()
+  tab.click("Parishes")
+  tab.click("Copy a link")
+  expect (tab.copied() else "").ends_with("/?parish=2")
+}
