@@ -86,7 +86,6 @@
   li { align-items: center; gap: 0.3rem; padding-inline: 0; font-size: 0.92rem; line-height: 1.2 }
   li > div { margin-left: 0.4rem }
   .vignette { flex: none; width: 3.1rem }
-  .vignette:first-child { background: #d3cbb6; filter: sepia(0.75) }
   .outcome { color: var(--rubric); font-style: italic }
   .outcome.found { color: #35652a }
 }

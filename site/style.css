@@ -47,3 +47,20 @@ body { background: var(--vellum) }
   .stage { height: auto }
   .sheet { overflow-y: auto }
 }
+
+.welcome {
+  width: 36rem;
+
+  h2 { color: var(--rubric); font-size: 1.7rem; font-variant: small-caps; text-align: center }
+  h2 ~ p { margin-block: 0.6rem; line-height: 1.35 }
+  > button { display: flex; margin: 0.9rem auto 0 }
+}
+
+.changes {
+  display: grid;
+  grid-template-columns: repeat(3, 1fr);
+  gap: 0.9rem;
+
+  figure { display: grid; grid-template-columns: 1fr 1fr; align-content: start; gap: 0.2rem; margin: 0 }
+  figcaption { grid-column: 1 / -1; color: var(--faded-ink); font-size: 0.82rem; font-style: italic; line-height: 1.15; text-align: center }
+}

@@ -33,12 +33,14 @@
 }
 
 @media (prefers-reduced-motion: no-preference) {
+  .figure .wand { animation: swing 0.2s 3 ease-in }
   .walking .leg { animation: stride 0.18s infinite alternate ease-in-out }
   .walking .leg.other { animation-direction: alternate-reverse }
   .walking .picture { animation: bob 0.18s infinite ease-in-out }
 }
 
 @keyframes stride { from { rotate: -32deg } to { rotate: 32deg } }
+@keyframes swing { 70% { rotate: 62deg } }
 @keyframes bob { 50% { translate: 0 -1px } }
 
 .haze { fill: #efe6cc; fill-opacity: 0.5; fill-rule: evenodd }
@@ -67,11 +69,34 @@
   box-shadow: 0 3px 14px #2a1f0c40;
 }
 
-.banner, .underfoot { position: absolute; left: 0.6rem; right: 0.6rem; margin-inline: auto }
+.overhead, .underfoot { position: absolute; left: 0.6rem; right: 0.6rem; margin-inline: auto }
+
+.overhead { top: 0.6rem; pointer-events: none }
+
+.sketch {
+  position: absolute;
+  top: calc(100% + 0.4rem);
+  right: 0;
+  width: clamp(4.4rem, 11vw, 10rem);
+  contain: paint;
+
+  &.slip { padding: 0 }
+  text { fill: var(--ink); font-size: 240px; font-weight: bold; text-anchor: middle }
+  .needle, .here { fill: var(--rubric) }
+  .church { fill: var(--faded-ink) }
+  .mark { fill: var(--woad) }
+  .track { stroke-width: 10; opacity: 0.45 }
+  .walked { stroke-width: 24 }
+}
+
+@media (min-width: 1360px) {
+  .sketch { top: 0 }
+}
 
 .banner {
-  top: 0.6rem;
   max-width: 36rem;
+  margin-inline: auto;
+  pointer-events: auto;
   padding-bottom: 0.3rem;
 
   .clause { font-size: 1.3rem; font-style: italic; line-height: 1.25 }
@@ -97,6 +122,9 @@
 
 .vignette { width: 100%; border-radius: 22%; background: #dde3b2 }
 
+/* The first of a pair shows how the thing used to look. */
+.vignette:has(+ .vignette) { background: #d3cbb6; filter: sepia(0.75) }
+
 @media (max-width: 560px) {
   .slip { padding-inline: 0.7rem }
   .banner .clause { font-size: 1.1rem }
@@ -107,7 +135,8 @@
 
 /* A phone on its side has no room above or below the walker, so the slips go on either side. */
 @media (max-height: 480px) and (min-width: 561px) {
-  .banner { right: 58% }
+  .overhead { right: 58% }
+  .sketch { right: auto }
   .banner .clause { font-size: 1.05rem }
   .underfoot { left: 60% }
   .close-look { grid-template-columns: 1fr; font-size: 0.9rem }

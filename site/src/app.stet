@@ -1,18 +1,29 @@
 // The page's frame, which shows either the walk or its ending.
 import icons { Icon }
 import site
+import storage
 import widgets/dialog
 import widgets/toasts
+import ./state/commands
 import ./state/game
 import ./state/roaming
 import ./state/visit
 import ./views/ending { Ending }
 import ./views/parish_chooser { ParishChooser }
 import ./views/walking { Walking }
+import ./views/welcome { Welcome }
 
 const config = site.Config { base: "./" }
 
+live welcomed = storage.slot("welcomed", false)
+
+var is_reading_help = not @welcomed.value
 var is_choosing = false
+
+fn close_help() {
+  @is_reading_help = false
+  @welcomed.set(true)
+}
 
 // On a phone, the buttons that change the screen are below the map.
 task show_new_screen {
@@ -23,11 +34,14 @@ task show_new_screen {
 }
 
 view Page() {
-  <div class="app light" on.keydown={roaming.hold_key(event)} on.keyup={roaming.release_key(event)}>
+  <div class="app light" on.keydown={commands.press(event)} on.keyup={roaming.release_key(event)}>
     <header class="masthead">
       <h1>"Beating the Bounds"</h1>
       <button class="ghost small" aria-label="Parishes" on.click={@is_choosing = true}>
         <Icon name={icons.map}/><span class="wide-only">"Parishes"</span>
+      </button>
+      <button class="ghost small" aria-label="How to play" on.click={@is_reading_help = true}>
+        <Icon name={icons.book_open}/><span class="wide-only">"How to play"</span>
       </button>
     </header>
     if visit.number is some(number) {
@@ -35,6 +49,7 @@ view Page() {
         if game.circuit.is_over { <Ending/> } else { <Walking/> }
       </main>
     }
+    if @is_reading_help { <Welcome on.close={close_help()}/> }
     if @is_choosing { <ParishChooser on.close={@is_choosing = false}/> }
     <dialog.ConfirmDialog/>
     <toasts.ToastList/>

@@ -1,7 +1,73 @@
-import test_tabs { css, open_tab }
+import test_tabs { css, open_tab, role, wait }
+import ./playing { answers, beat_each, give_up, open_bramstow, wait_until_still, whereabouts }
 
-test "the map has its fields, and calls the brooks by their new names" with test_tabs {
-  tab = open_tab("/")
+with test_tabs
+
+test "the map has its fields, and calls the brooks by their new names" {
+  tab = open_bramstow()
   expect tab.count(css(".ground")) == 144
   expect tab.texts(css(".way-name")).has("Harborne")
+}
+
+test "a newcomer is told how to play just once, and can ask again" {
+  tab = open_tab("/")
+  tab.click("Take up the wand")
+  tab.reload()
+  expect tab.count(role(:dialog)) == 0
+  tab.click("How to play")
+  expect tab.count(role(:dialog)) == 1
+}
+
+test "the keys ask, beat and take back, but not by repeating" {
+  set_time_limit(90s)
+  tab = open_bramstow()
+  for _ in 0..2 {
+    tab.press("h")
+    tab.press("h")
+    wait_until_still(tab)
+    tab.press("b")
+    tab.press("b")
+  }
+
+  expect tab.is_visible("Clause 3 of 13")
+  tab.key_down("u")
+  tab.key_repeat("u")
+  expect tab.is_visible("Clause 2 of 13")
+}
+
+test "she stops when a dialog opens under a held key" {
+  tab = open_bramstow()
+  tab.key_down("left")
+  tab.click("Parishes")
+  tab.key_up("left")
+  tab.click("Stay here")
+  stopped = whereabouts(tab)
+  wait(1s)
+  expect whereabouts(tab) == stopped
+}
+
+test "the sketch shows her marks and where she stands" {
+  tab = open_bramstow()
+  beat_each(tab, answers[..1])
+  expect tab.attribute(css(".sketch .walked"), "points") == "914,460 1159,560"
+  expect tab.attribute(css(".sketch .here"), "transform") == "translate(1119 572)"
+}
+
+test "both screens fit a small phone, and nothing covers the walker's feet" {
+  set_time_limit(90s)
+  tab = open_bramstow()
+  tab.resize(360, 640)
+  tab.click("Ask the shepherd")
+  (walker, banner) = (tab.bounding_box(css(".figure ellipse")), tab.bounding_box(css(".banner")))
+  expect not walker.overlaps(banner) and not walker.overlaps(tab.bounding_box(css(".close-look")))
+  expect not tab.overflows_horizontally(css("html"))
+  give_up(tab)
+  expect not tab.overflows_horizontally(css("html"))
+}
+
+test "the page survives being used at random" {
+  set_time_limit(180s)
+  tab = open_bramstow()
+  tab.run_random_steps(40)
+  expect tab.count(css(".stage")) == 1
 }

@@ -4,6 +4,7 @@ import ./rules/point { Point }
 
 pub fn open_bramstow() -> BrowserTab {
   tab = open_tab("/?parish=2")
+  if tab.is_visible("Take up the wand") { tab.click("Take up the wand") }
   tab.set_frame_rate(10)
   tab
 }

@@ -46,7 +46,12 @@ pub view CloseView() {
     >
       <Land/>
     </div>
-    <Figure is_walking={roaming.is_moving} faces_west={roaming.player.faces_west}/>
+    // A new key starts her swing of the wand.
+    <Figure
+      key={game.circuit.step()}
+      is_walking={roaming.is_moving}
+      faces_west={roaming.player.faces_west}
+    />
   </div>
 }
 

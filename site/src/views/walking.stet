@@ -11,13 +11,14 @@ import ../state/shepherd
 import ./charter_sheet { CharterSheet }
 import ./close_view { CloseView }
 import ./look_around { LookAround }
+import ./sketch_map { SketchMap }
 
 pub view Walking() {
   live has_strayed = not game.last_corner.is_within(sight, roaming.player.at())
 
   <section id="stage" class="stage" aria-label="The walk" tabindex="-1">
     <CloseView/>
-    <CurrentClause/>
+    <div class="overhead"><CurrentClause/><SketchMap/></div>
     <div class="underfoot" aria-live="polite">
       if roaming.nearby is some(id) {
         <CloseLook id={id}/>
