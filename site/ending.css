@@ -21,6 +21,10 @@
   }
 }
 
+@media (max-width: 899px) {
+  .stage.survey { max-height: calc(100vw + 4.2rem) }
+}
+
 .track { fill: none; stroke: #4a3618; stroke-linecap: round; stroke-linejoin: round; opacity: 0.7 }
 .true-bounds { fill: none; stroke: #d2402a; stroke-opacity: 0.5; stroke-width: 24; stroke-linejoin: round }
 

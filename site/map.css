@@ -1,5 +1,7 @@
 /* The map's inks and washes. Every length here is in yards. */
 
+.trimmed { clip-path: url(#map-edge) }
+
 .cover-wood { fill: #7f9d62 }
 .cover-heath { fill: #c4b897 }
 .cover-meadow { fill: #b5d09c }

@@ -20,7 +20,7 @@
 }
 
 body { background: var(--vellum) }
-.app { color: var(--ink); --masthead: 2.9rem }
+.app { color: var(--ink); --masthead: 2.9rem; --border: #d5c49b; --secondary: #e6d7ae; --muted-foreground: var(--faded-ink) }
 .app :is(h1, h2, p) { margin: 0 }
 
 .app dialog { border: 1px solid #a8935f; background: var(--vellum); color: var(--ink) }
@@ -52,7 +52,7 @@ body { background: var(--vellum) }
   width: 36rem;
 
   h2 { color: var(--rubric); font-size: 1.7rem; font-variant: small-caps; text-align: center }
-  h2 ~ p { margin-block: 0.6rem; line-height: 1.35 }
+  h2 ~ p { margin-block: 0.6rem; color: inherit; line-height: 1.35 }
   > button { display: flex; margin: 0.9rem auto 0 }
 }
 

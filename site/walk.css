@@ -21,7 +21,7 @@
 
 .figure {
   width: calc(105 * var(--yard));
-  translate: -50% -50%;
+  translate: round(-50%, 1px) round(-50%, 1px);
   contain: paint;
   will-change: scale;
 
@@ -107,7 +107,7 @@
 }
 
 .underfoot { bottom: 0.6rem; max-width: 38rem }
-.strayed { display: flex; align-items: center; justify-content: space-between; gap: 1rem }
+.prompt { display: flex; align-items: center; justify-content: space-between; gap: 1rem }
 
 .close-look {
   display: grid;
@@ -138,6 +138,7 @@
   .overhead { right: 58% }
   .sketch { right: auto }
   .banner .clause { font-size: 1.05rem }
+  .banner button { padding-inline: 0.25rem; font-size: 0.8rem }
   .underfoot { left: 60% }
   .close-look { grid-template-columns: 1fr; font-size: 0.9rem }
   .close-look .vignette { display: none }

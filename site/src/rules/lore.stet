@@ -7,7 +7,7 @@ pub fn advice_on(step: Clause) -> Text {
   match step.via {
     :anywhere => lore_of(step.kind)
     :along(course) | :on(course) =>
-      "{lore_of(step.kind)} We call the {course.old_name()} {course.new_name()} now."
+      "{lore_of(step.kind)} The {course.old_name()} is called {course.new_name()} now."
   }
 }
 

@@ -34,5 +34,5 @@ test "he names the first wrong mark, but only when he's asked" with test_tabs {
 
 test "he knows what a brook is called now" {
   expect advice_on(Clause { kind: :ford, via: :on(:brook(:hart)) })
-    .ends_with("We call the Hart's Bourne Harborne now.")
+    .ends_with("The Hart's Bourne is called Harborne now.")
 }

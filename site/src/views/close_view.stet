@@ -28,6 +28,9 @@ fn drag(event: PointerEvent) {
 fn percent(yards: F64) -> F64 { (yards * 100.0 / F64(map_yards)).round_to(3) }
 
 pub view CloseView() {
+  live left = -percent(roaming.player.x)
+  live top = -percent(roaming.player.y)
+
   <div
     class="close-view"
     role="img"
@@ -37,11 +40,12 @@ pub view CloseView() {
     on.pointerup={roaming.release_pointer(event.id)}
     on.pointercancel={roaming.release_pointer(event.id)}
   >
-    // Sliding a whole layer saves the browser from painting the map again for each frame.
+    // Sliding a whole layer saves the browser from painting the map again for each frame. It
+    // slides by whole pixels, or it would blur.
     <div
       class="land"
       data-walker={pair(roaming.player.at())}
-      style.transform="translate({-percent(roaming.player.x)}%, {-percent(roaming.player.y)}%)"
+      style.transform="translate(round({@left}%, 1px), round({@top}%, 1px))"
       style.width="calc({map_yards} * var(--yard))"
     >
       <Land/>

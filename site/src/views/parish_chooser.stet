@@ -20,7 +20,7 @@ pub view ParishChooser(on.close) {
       <h2>"Parishes"</h2>
       <p>
         "{game.current.name} is number {visit.number else 0} of {parish_count.with_commas()}. "
-        "If you leave, its number will bring you back to your walk."
+        "This browser keeps your last twenty walks, so a number will bring you back to one."
       </p>
       <label>
         "Parish number"

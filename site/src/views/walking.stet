@@ -23,12 +23,12 @@ pub view Walking() {
       if roaming.nearby is some(id) {
         <CloseLook id={id}/>
       } else if roaming.player.goal is none and game.circuit.is_homeward() {
-        <div class="slip strayed">
+        <div class="slip prompt">
           <p>"Only the way home is left."</p>
           <GoHome/>
         </div>
       } else if roaming.player.goal is none and @has_strayed {
-        <div class="slip strayed">
+        <div class="slip prompt">
           <p>"You're out of sight of your last mark."</p>
           <button on.click={roaming.walk_to(game.circuit.last_mark())}>"Go back to it"</button>
         </div>

@@ -22,7 +22,7 @@ pub view Welcome(on.close) {
       "dotted ring. Walk up and look closely before you beat it, since some things are newer "
       "than they seem."
     </p>
-    <p>"To walk, tap or hold on the map, or use the arrow keys or WASD. North is up."</p>
+    <p>"To walk, tap or hold on the map, or use the arrow keys or WASD."</p>
     <shortcuts.Sheet class="wide-only" commands={commands.all}/>
     <button class="primary" autofocus on.click={on.close()}>"Take up the wand"</button>
   </dialog.Dialog>
