@@ -62,6 +62,12 @@ test "a parish's features suit their places and their dates" (number: ParishNumb
   }
 }
 
+test "a parish has no second milestone or war memorial" (number: ParishNumber) {
+  features = Parish(number).bounds.features
+  expect features.count(it => it.trace == :milestone) <= 1
+  expect features.count(it => it.trace == :war_memorial) <= 1
+}
+
 test "most markers have vanished" {
   traces = List
     .filled_by(40, index => Parish(index + 1).bounds)

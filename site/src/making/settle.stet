@@ -14,6 +14,9 @@ const dry_kinds = Kind.all.filter(kind => not kind.needs_water)
 const modern_things = Trace.all.filter(thing => thing.was is none)
 const nearly_in_sight = sight + 60
 
+// A parish has at most one of each of these, so it's kept for a place where it could mislead.
+const one_of_a_kind = [Trace.milestone, :war_memorial, :jubilee_oak]
+
 // Each landmark has a site at the same position. The markers come first, in order.
 pub data Settlement {
   landmarks: List<Landmark> = [],
@@ -57,7 +60,10 @@ fn Settlement.fill(edit self, site: Site, searches: [Search], edit rng: Rng) {
   if site.is_wet() {
     if site.setting == :crossing or not is_confusing { @add(site, kind) }
   } else if is_confusing or rng.chance(0.15) {
-    thing = newcomer(kind, site, edit rng) else return
+    var thing = newcomer(kind, site, edit rng) else return
+    is_wanted =
+      searches.any(it => it.target.kind == kind) and not @newcomers.any(it => it.trace == thing)
+    if one_of_a_kind.has(thing) and not is_wanted { thing = commonplace_thing(site) }
     @newcomers.push(Feature { at: site.at, trace: thing, since: year_built(thing) })
   } else {
     @add(site, kind)
@@ -88,6 +94,16 @@ fn rival_kind(searches: [Search], edit rng: Rng) -> Kind {
 fn newcomer(in_place_of: Kind, site: Site, edit rng: Rng) -> Trace? {
   thing = lookalike(in_place_of) else pick(modern_things, edit rng)
   if thing.is_field_name and site.setting != :field { none } else { thing }
+}
+
+fn commonplace_thing(site: Site) -> Trace {
+  choices = if site.setting == :field {
+    [Trace.waterloo, :parson, :turnip, :hungry]
+  } else {
+    [Trace.barn, :scarecrow, :pillbox, :poplar_stump]
+  }
+
+  choices[site.at.x % choices.size]
 }
 
 table lookalike(kind: Kind) -> Trace? {
