@@ -75,7 +75,6 @@ pub proof fn never_crosses(
 
   spec one = leg_of(corners, first)
   spec other = leg_of(corners, second)
-  prove legs_agree(corners, first, second) and legs_agree(corners, second, first)
   meeting_is_on_the_line(one, along_first, other, along_second, parts)
   meeting_is_on_the_line(other, along_second, one, along_first, parts)
 }
