@@ -20,6 +20,8 @@ pub fn Leg.is_clear_of(self, other: Leg) -> Bool {
 
 // The position that follows `index` on a loop of `count` things.
 pub fn after(index: Int, count: Int) -> Int {
+  claim if 0 <= index < count { result == (index + 1) % count }
+
   if index + 1 == count { 0 } else { index + 1 }
 }
 

@@ -17,6 +17,9 @@ pub fn corners_walked(walk: Walk, bounds: Bounds) -> List<Point> {
 
 // The first clause that she answered wrongly, if there's one.
 pub fn first_mistake(walk: Walk, bounds: Bounds) -> Int? {
+  claim if result is some(step) { not bounds.answers(step, walk.marks[step + 1]) }
+  claim every step in 0..(result else walk.step()) { bounds.answers(step, walk.marks[step + 1]) }
+
   for step in 0..walk.step() {
     if not bounds.answers(step, walk.marks[step + 1]) { return step }
   }
