@@ -1,4 +1,5 @@
 import test_tabs { css, open_tab, role, wait }
+import ./making/parish { Parish }
 import ./playing { answers, beat_each, give_up, open_bramstow, wait_until_still, whereabouts }
 
 with test_tabs
@@ -7,6 +8,20 @@ test "the map has its fields, and calls the brooks by their new names" {
   tab = open_bramstow()
   expect tab.count(css(".ground")) == 144
   expect tab.texts(css(".way-name")).has("Harborne")
+}
+
+test "every feature is drawn in its place, and a named field bears its name" {
+  set_time_limit(90s)
+  tab = open_bramstow()
+  features = Parish(2).bounds.features
+  expect tab.count(css(".feature")) == features.size
+  for feature in features {
+    place = "[transform='translate({feature.at.x} {feature.at.y})']"
+    expect tab.attribute(css(".feature{place}"), "data-trace") == feature.trace.name
+  }
+
+  names = features.filter(it => it.trace.is_field_name).map(it => it.title())
+  expect names.has("Shiffold Close") and tab.texts(css(".field-name")) == names
 }
 
 test "a newcomer is told how to play just once, and can ask again" {

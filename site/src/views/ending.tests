@@ -32,6 +32,11 @@ test "a walk that goes wrong and is given up is shown as it was walked" {
   expect tab.texts(css(".answers .words"))[10] == "11. The ford"
   expect tab.texts(css(".answers .now"))[10] == "A stone bridge"
   expect tab.texts(css(".true-name"))[..2] == ["✠ forked oak", "1 beacon"]
+  expect tab.texts(css(".survey .pin")) == ["✠", "1", "2"]
+
+  // She walked 435 yards, and her track is noted a little over every 30.
+  steps = (tab.attribute(css(".survey .track"), "points") else "")
+  expect steps.starts_with("874,472 ") and 10 <= steps.split(' ').list().size <= 15
 }
 
 test "she can think better of giving up" {

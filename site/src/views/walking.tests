@@ -37,6 +37,18 @@ test "a wrong mark is accepted without a word, and can be taken back" {
   expect tab.is_visible("Beat this mark")
 }
 
+test "a close look gives the clue, and says if the thing is out of sight" {
+  set_time_limit(90s)
+  tab = open_bramstow()
+  beat_each(tab, answers[..1])
+  visit(tab, answers[1])
+  expect tab.texts(css(".description"))
+    == ["Basket makers cut its rods until the huge old trunk cracked open."]
+  expect tab.count(css(".remark")) == 0
+  tab.click("Take back")
+  expect tab.texts(css(".remark")) == ["This is out of sight of your last mark."]
+}
+
 test "if she strays out of sight, she's offered the way back" {
   tab = open_bramstow()
   tab.key_down("down")
