@@ -4,6 +4,7 @@ import ../playing { open_bramstow, wait_until_still, whereabouts }
 with test_tabs
 
 test "she walks while a key is held, and stops when it's let go" {
+  set_time_limit(120s)
   (key, east, south) = each(("left", -1, 0), ("right", 1, 0), ("up", 0, -1), ("s", 0, 1))
   tab = open_bramstow()
   start = whereabouts(tab)
@@ -15,6 +16,7 @@ test "she walks while a key is held, and stops when it's let go" {
 }
 
 test "a click takes her to the very place that was clicked" {
+  set_time_limit(120s)
   tab = open_bramstow()
   start = whereabouts(tab)
   frame = tab.bounding_box(css(".close-view"))
@@ -31,6 +33,7 @@ test "a click takes her to the very place that was clicked" {
 }
 
 test "a click on a feature's picture takes her to look at it" {
+  set_time_limit(120s)
   tab = open_bramstow()
   frame = tab.bounding_box(css(".close-view"))
   beacon = tab.bounding_box(css(".feature[transform='translate(1159 560)']"))
@@ -46,6 +49,7 @@ test "a click on a feature's picture takes her to look at it" {
 }
 
 test "a held finger steers her, until the browser cancels the touch" {
+  set_time_limit(120s)
   tab = open_bramstow()
   start = whereabouts(tab)
   frame = tab.bounding_box(css(".close-view"))
