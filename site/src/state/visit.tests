@@ -1,5 +1,6 @@
 import test_tabs { css, open_blank_tab, open_tab, wait }
 import ../playing { answers, beat_each, give_up, open_bramstow, whereabouts }
+import ../rules/point { Point }
 
 with test_tabs
 
@@ -74,4 +75,22 @@ test "the link that's copied names this parish" {
   tab.click("Parishes")
   tab.click("Copy a link")
   expect (tab.copied() else "").ends_with("/?parish=2")
+}
+
+// The text is written out, since this is what's already in people's browsers.
+test "a walk that an earlier version saved in the last parish opens where it was left" {
+  set_time_limit(90s)
+  tab = open_bramstow()
+  entry = `"parish":9999,"marks":[0,1,2],"help":["shown","unaided","told"],"is_over":false,`
+    + `"track":[{"x":1434,"y":918},{"x":1505,"y":1174},{"x":1475,"y":1343}]`
+  tab.store(:local, "walks", `{"entries":[{` + entry + `}]}`)
+  tab.visit("/?parish=9999")
+  expect tab.is_visible("The bounds of Marcote Abbas")
+  expect tab.is_visible("as King Eadred granted them in the year 950")
+  expect tab.texts(css(".clause")) == ["Thence along the Beaver Bourne to the mill."]
+  expect tab.texts(css(".gloss")) == ["Watchfire Close", "A gravel shallow", "Some black stakes"]
+  expect tab.attribute(css(".overlay .walked"), "points") == "1474,906 1545,1162 1515,1331"
+  expect whereabouts(tab) == Point { x: 1475, y: 1343 } and tab.is_visible("Have him lead")
+  give_up(tab)
+  expect tab.texts(css(".outcome"))[..3] == ["The shepherd led you to it", "Found", "Not reached"]
 }
