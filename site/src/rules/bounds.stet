@@ -1,6 +1,7 @@
 // A charter, together with the countryside that its land has become.
 import ./aging { Fate, Feature }
 import ./charter { Charter, singles_out }
+import ./reading { could_be_read_as }
 
 // The old landmarks keep their positions in `features`, and the modern things come after them.
 pub type Bounds { pub readonly charter: Charter, pub readonly features: List<Feature> }
@@ -41,4 +42,23 @@ pub fn Bounds.answers(self, step: Int, id: Int) -> Bool {
 pub proof fn has_one_answer(bounds: Bounds, step: Int, id: Int) {
   require 0 <= step < bounds.charter.clauses.size and 0 <= id < bounds.features.size
   claim bounds.answers(step, id) == (id == bounds.charter.target(step))
+}
+
+// Rule 1 from end to end, with none of the code that judges a clause. Of all that stands today, the
+// words can be read as the next marker in the charter's list, and as nothing else.
+pub proof fn reads_only_one_way(bounds: Bounds, step: Int, id: Int) {
+  require 0 <= step < bounds.charter.markers.size and 0 <= id < bounds.features.size
+
+  spec markers = bounds.charter.markers
+  spec from = bounds.features[markers[step]].at
+  spec seen = bounds.features[id]
+  claim (id == markers[(step + 1) % markers.size])
+    == (seen.trace.was is some(kind)
+      and could_be_read_as(
+        bounds.charter.clauses[step],
+        from,
+        kind,
+        seen.at,
+        bounds.charter.land.ways,
+      ))
 }

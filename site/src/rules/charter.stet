@@ -3,6 +3,7 @@ import ./circuit { after, is_simple_loop }
 import ./clause { Clause }
 import ./land { Land, Landmark }
 import ./point { Point }
+import ./reading { means_only }
 
 // Whether the clause fits the landmark numbered `target`, and no other that's in sight of `from`.
 pub fn singles_out(clause: Clause, land: Land, from: Point, target: Int) -> Bool {
@@ -10,6 +11,8 @@ pub fn singles_out(clause: Clause, land: Land, from: Point, target: Int) -> Bool
     == (0 <= target < land.landmarks.size and every id in 0..land.landmarks.size {
       clause.fits(from, land.landmarks[id], land.ways) == (id == target)
     })
+
+  claim result == means_only(clause, land, from, target)
 
   for id in 0..land.landmarks.size {
     if clause.fits(from, land.landmarks[id], land.ways) != (id == target) { return false }
@@ -34,6 +37,10 @@ pub type Charter {
   // Each clause fits exactly one landmark within sight of its marker, and that's the next marker.
   claim every step in 0..@markers.size {
     singles_out(@clauses[step], @land, @corners[step], @markers[after(step, @markers.size)])
+  }
+  // The same is true by the plain meaning of its words, whatever the code makes of them.
+  claim every step in 0..@markers.size {
+    means_only(@clauses[step], @land, @corners[step], @markers[(step + 1) % @markers.size])
   }
   // Taken in order, the markers form one closed loop that never crosses itself.
   claim is_simple_loop(@corners)

@@ -2,6 +2,7 @@
 import ./heading { Heading }
 import ./land { Course, Kind, Landmark, Way }
 import ./point { Point, sight }
+import ./reading { could_be_read_as }
 
 // `along` a course says that both ends of the step are on it, and `on` only that its far end is.
 pub type Via = anywhere | along(Course) | on(Course)
@@ -20,6 +21,7 @@ pub fn is_in_sight(from: Point, place: Point) -> Bool {
 // Whether someone who stands at `from` can see the landmark, and could take the clause to mean it.
 pub fn Clause.fits(self, from: Point, landmark: Landmark, ways: [Way]) -> Bool {
   claim if result { landmark.kind == @kind and is_in_sight(from, landmark.at) }
+  claim result == could_be_read_as(self, from, landmark.kind, landmark.at, ways)
 
   if landmark.kind != @kind or not is_in_sight(from, landmark.at) { return false }
   if @heading is some(heading) and not heading.could_mean(Heading.between(from, landmark.at)) {

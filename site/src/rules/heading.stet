@@ -1,5 +1,6 @@
 // The eight points of the compass.
 import ./point { Point }
+import ./reading { ahead_and_aside }
 
 pub table Heading | word: Str {
   north           | "north"
@@ -18,6 +19,9 @@ pub fn Heading.between(from: Point, to: Point) -> Heading {
   claim if result is :north_east | :east | :south_east { to.x > from.x }
   claim if result is :south_east | :south | :south_west { to.y > from.y }
   claim if result is :south_west | :west | :north_west { to.x < from.x }
+
+  // It's never more than 23 degrees out, whose tangent is a little over 0.424.
+  claim ahead_and_aside(result, from, to).1 * 1000 <= ahead_and_aside(result, from, to).0 * 424
 
   (east, south) = (to.x - from.x, to.y - from.y)
 

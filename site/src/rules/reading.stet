@@ -1,0 +1,88 @@
+// What a clause means, in plain geometry. None of this runs. The code that judges a clause is
+// proved to agree with it, so it mustn't call that code or share a helper with it.
+import ./clause { Clause }
+import ./heading { Heading }
+import ./land { Course, Kind, Land, Landmark, Way }
+import ./point { Point }
+
+// Whether someone at `from` could take the clause to mean a landmark of this kind at `place`.
+pub spec fn could_be_read_as(
+  clause: Clause,
+  from: Point,
+  kind: Kind,
+  place: Point,
+  ways: [Way],
+) -> Bool {
+  is_right_direction = match clause.heading {
+    some(heading) => lies_toward(heading, from, place)
+    none => true
+  }
+
+  is_right_way = match clause.via {
+    :anywhere => true
+    :along(course) => any way in ways { passes(way, course, from) and passes(way, course, place) }
+    :on(course) => any way in ways { passes(way, course, place) }
+  }
+
+  kind == clause.kind and can_see(from, place) and is_right_direction and is_right_way
+}
+
+// Whether the clause can be read as the landmark numbered `target`, and as no other.
+pub spec fn means_only(clause: Clause, land: Land, from: Point, target: Int) -> Bool {
+  0 <= target < land.landmarks.size and every id in 0..land.landmarks.size {
+    could_be_read_as(clause, from, land.landmarks[id].kind, land.landmarks[id].at, land.ways)
+      == (id == target)
+  }
+}
+
+// What's underfoot isn't in sight.
+pub spec fn can_see(from: Point, place: Point) -> Bool {
+  (east, south) = (place.x - from.x, place.y - from.y)
+  place != from and east * east + south * south <= 330 * 330
+}
+
+spec fn passes(way: Way, course: Course, place: Point) -> Bool {
+  way.course == course and way.through.has(place)
+}
+
+// A heading covers a point and a half of the compass on each side, which is 67.5 degrees. The
+// slopes here are 67.52 degrees from the four main points, and 67.48 from those in between.
+pub spec fn lies_toward(heading: Heading, from: Point, place: Point) -> Bool {
+  (ahead, aside) = ahead_and_aside(heading, from, place)
+  if heading is :north | :east | :south | :west {
+    aside * 12 < ahead * 29
+  } else {
+    aside * 17 <= ahead * 41
+  }
+}
+
+// How far a place is in front of someone who faces a heading, and how far to one side. Both are too
+// large by the same factor on a slant, so `aside / ahead` is always the tangent of the angle.
+pub spec fn ahead_and_aside(heading: Heading, from: Point, place: Point) -> (Int, Int) {
+  (east, north) = (place.x - from.x, from.y - place.y)
+  (ahead, right) = match heading {
+    :north => (north, east)
+    :north_east => (north + east, east - north)
+    :east => (east, -north)
+    :south_east => (east - north, -north - east)
+    :south => (-north, -east)
+    :south_west => (-north - east, north - east)
+    :west => (-east, north)
+    :north_west => (north - east, north + east)
+  }
+
+  (ahead, max(right, -right))
+}
+
+// The harm in a heading is that a walker who is a little off finds a rival that the scribe ignored,
+// or that the marker is beside or behind her. The tangents of 67 and 68 degrees are 2.356 and
+// 2.475.
+pub proof fn a_heading_is_generous(heading: Heading, from: Point, place: Point, kind: Kind) {
+  require can_see(from, place)
+
+  spec ahead = ahead_and_aside(heading, from, place).0
+  spec aside = ahead_and_aside(heading, from, place).1
+  spec is_taken = Clause { kind, heading }.fits(from, Landmark { at: place, kind }, [])
+  claim if aside * 1000 <= ahead * 2356 { is_taken }
+  claim if aside * 1000 >= ahead * 2475 { not is_taken }
+}
