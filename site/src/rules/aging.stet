@@ -73,15 +73,29 @@ pub data Feature { at: Point, trace: Trace, since: Int }
 
 pub fn Feature.left_by(landmark: Landmark, fate: Fate, since: Int) -> Feature {
   claim result.recognized() == landmark
+  claim result.at == landmark.at and result.trace.was == landmark.kind
 
   Feature { at: landmark.at, trace: trace_left_by(landmark.kind, fate), since }
 }
 
 // The old landmark that a walker can make out from this, if there's one.
-pub fn Feature.recognized(self) -> Landmark? { Landmark { at: @at, kind: try @trace.was } }
+pub fn Feature.recognized(self) -> Landmark? {
+  claim match result {
+    some(landmark) => landmark.at == @at and @trace.was == landmark.kind
+    none => @trace.was is none
+  }
+
+  Landmark { at: @at, kind: try @trace.was }
+}
 
 // How it looked in an earlier year, or none if there was nothing here yet.
 pub fn Feature.in_year(self, year: Int) -> Trace? {
+  claim if year >= @since { result == @trace }
+
+  // An old landmark is there in every year, and is never anything else.
+  claim result?.was == @trace.was
+  claim (result is none) == (@trace.was is none and year < @since)
+
   if year >= @since { return @trace }
   trace_left_by(try @trace.was, :endured)
 }

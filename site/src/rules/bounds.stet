@@ -21,6 +21,7 @@ pub data History { fate: Fate, year: Int }
 pub fn Bounds.aged(take charter: Charter, histories: [History], newcomers: [Feature]) -> Bounds {
   require histories.size == charter.land.landmarks.size
   require newcomers.all(newcomer => newcomer.trace.was is none)
+  claim result.charter == charter
 
   var features = List<Feature>()
   for id, landmark in charter.land.landmarks {

@@ -1,5 +1,5 @@
 // A charter, which can't be made unless it keeps the rules.
-import ./circuit { after, is_simple_loop }
+import ./circuit { after, is_simple_loop, never_crosses }
 import ./clause { Clause }
 import ./land { Land, Landmark }
 import ./point { Point }
@@ -51,6 +51,10 @@ pub fn Charter.witnessed(
   take markers: List<Int>,
   take clauses: List<Clause>,
 ) -> Charter? {
+  claim if result is some(made) {
+    made.land == land and made.markers == markers and made.clauses == clauses
+  }
+
   if clauses.size != markers.size { return none }
   if not markers.all(id => 0 <= id < land.landmarks.size) { return none }
   corners = markers.map(id => land.landmarks[id].at)
@@ -65,7 +69,20 @@ pub fn Charter.witnessed(
 }
 
 // The landmark that a clause leads to.
-pub fn Charter.target(self, step: Int) -> Int { @markers[after(step, @markers.size)] }
+pub fn Charter.target(self, step: Int) -> Int {
+  claim if 0 <= step < @markers.size { result == @markers[(step + 1) % @markers.size] }
+
+  @markers[after(step, @markers.size)]
+}
+
+// The loop goes round just once, so no two of its markers are the same or stand in the same place.
+pub proof fn comes_to_nothing_twice(charter: Charter, one: Int, other: Int) {
+  require 0 <= one < other < charter.markers.size
+  claim charter.markers[one] != charter.markers[other]
+  claim charter.corners[one] != charter.corners[other]
+
+  never_crosses(charter.corners, one, other, 0, 0, 1)
+}
 
 pub fn Charter.opening(self) -> Text { "First at the {@land.landmarks[@markers[0]].kind.words}." }
 

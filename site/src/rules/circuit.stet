@@ -26,6 +26,9 @@ pub fn after(index: Int, count: Int) -> Int {
 }
 
 pub fn leg_of(corners: [Point], index: Int) -> Leg {
+  // The check and the proof below both get their legs from here, the closing one included.
+  claim result.from == corners[index] and result.to == corners[(index + 1) % corners.size]
+
   Leg { from: corners[index], to: corners[after(index, corners.size)] }
 }
 
