@@ -24,17 +24,36 @@ pub fn Diary.entry_for(self, parish: Int) -> Entry? {
 }
 
 pub fn Diary.keep(edit self, entry: Entry) {
+  claim @entries.last() == entry and @entries.size <= 20
+  claim @entries.count(it => it.parish == entry.parish) == 1
+
+  // The walks in other parishes stay as they were, apart from the oldest when there's no room.
+  spec others = (old @entries).filter(it => it.parish != entry.parish)
+  claim @entries == others[max(others.size - 19, 0)..] + [entry]
+
   @entries.retain(it => it.parish != entry.parish)
   @entries.push(entry)
   if @entries.size > most_entries { @entries.remove_range(0, @entries.size - most_entries) }
 }
 
+// Whether a walk starts at the first marker, has room for each clause, and names only real
+// features.
+spec fn belongs_in(walk: Walk, place: Bounds) -> Bool {
+  walk.marks[0] == place.charter.markers[0]
+    and walk.help.size == place.charter.clauses.size
+    and every id in walk.marks { 0 <= id < place.features.size }
+}
+
 pub fn fresh_walk(place: Bounds) -> Walk {
+  claim belongs_in(result, place) and result.marks.size == 1 and not result.is_over
+
   Walk(place.charter.markers[0], place.charter.clauses.size)
 }
 
 // Saved text can be edited, so this goes through the walk again and drops what makes no sense.
 pub fn Entry.replay(self, place: Bounds) -> Walk {
+  claim belongs_in(result, place)
+
   var replayed = fresh_walk(place)
   for id in @marks {
     if 0 <= id < place.features.size { replayed.beat(id) }

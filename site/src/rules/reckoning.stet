@@ -1,5 +1,6 @@
 // Lays the player's circuit over the true one.
 import ./bounds { Bounds }
+import ./charter { Charter, comes_to_nothing_twice }
 import ./circuit { leg_of }
 import ./point { Point }
 import ./walk { Walk }
@@ -15,6 +16,21 @@ pub fn corners_walked(walk: Walk, bounds: Bounds) -> List<Point> {
   walk.marks.map(id => bounds.features[id].at)
 }
 
+// Someone who follows the charter is never stuck: the next marker can always be beaten.
+pub proof fn can_follow_the_charter(walk: Walk, charter: Charter) {
+  require not walk.is_over and walk.help.size == charter.clauses.size
+  require walk.marks == charter.markers[..walk.marks.size]
+  claim walk.can_beat(charter.target(walk.step()))
+
+  if not walk.is_homeward() {
+    prove every earlier in 0..walk.marks.size {
+      charter.markers[earlier] != charter.markers[walk.marks.size]
+    } by {
+      comes_to_nothing_twice(charter, earlier, walk.marks.size)
+    }
+  }
+}
+
 // The first clause that she answered wrongly, if there's one.
 pub fn first_mistake(walk: Walk, bounds: Bounds) -> Int? {
   claim if result is some(step) { not bounds.answers(step, walk.marks[step + 1]) }
@@ -28,6 +44,14 @@ pub fn first_mistake(walk: Walk, bounds: Bounds) -> Int? {
 }
 
 pub fn reckon(walk: Walk, bounds: Bounds) -> Reckoning {
+  // A marker is found if she beat it in its turn.
+  spec markers = bounds.charter.markers
+  claim if walk.marks.size <= markers.size {
+    result.found == range_list(1, walk.marks.size).count(turn => walk.marks[turn] == markers[turn])
+  }
+
+  claim result.sought == markers.size - 1
+
   var found = 0
   for step in 0..walk.step() {
     if bounds.answers(step, walk.marks[step + 1]) { found += 1 }
