@@ -39,6 +39,24 @@ test "a walk that goes wrong and is given up is shown as it was walked" {
   expect steps.starts_with("874,472 ") and 10 <= steps.split(' ').list().size <= 15
 }
 
+// By the shoelace formula, the loop outside the bounds has 17.3 acres, and 139.2 are left out.
+test "a walk that strays over the bounds takes land from the neighbours" {
+  set_time_limit(90s)
+  tab = open_bramstow()
+  beat_each(tab, [
+    answers[0],
+    "A fence in the stream",
+    "A ruin by the water on Sambrook, 280",
+    "Some tumbled stones",
+  ])
+  give_up(tab)
+  expect tab.attribute(css(".survey .walked"), "points")
+    == "914,460 1159,560 1383,529 1573,734 1495,972"
+  expect tab.texts(css(".tally dt"))
+    == ["markers found", "acres given away", "acres taken from neighbours"]
+  expect tab.texts(css(".tally dd")) == ["1 of 12", "139", "17"]
+}
+
 test "she can think better of giving up" {
   tab = open_bramstow()
   tab.click("Give up and see the bounds")
