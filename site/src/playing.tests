@@ -2,8 +2,10 @@
 import test_tabs { BrowserTab, becomes_true, css, open_tab }
 import ./rules/point { Point }
 
-pub fn open_bramstow() -> BrowserTab {
-  tab = open_tab("/?parish=2")
+pub fn open_bramstow() -> BrowserTab { open_parish(2) }
+
+pub fn open_parish(number: Int) -> BrowserTab {
+  tab = open_tab("/?parish={number}")
   if tab.is_visible("Take up the wand") { tab.click("Take up the wand") }
   tab.set_frame_rate(10)
   tab

@@ -1,6 +1,6 @@
 // What's in sight, in words, for someone who can't use the map or would sooner read.
-import ../rules/clause { is_in_sight }
 import ../rules/heading { Heading }
+import ../rules/lookout { seen_from }
 import ../state/game
 import ../state/roaming
 
@@ -8,19 +8,11 @@ pub view LookAround() {
   <details class="look-around">
     <summary>"In sight of your last mark"</summary>
     <ul>
-      for id in in_sight() {
+      for id in seen_from(game.last_corner, game.current.bounds.features) {
         <li><button class="link" on.click={go_to(id)}>{directions_to(id)}</button></li>
       }
     </ul>
   </details>
-}
-
-// They're in order round the compass, since the order of their ids would give the markers away.
-fn in_sight() -> List<Int> {
-  List
-    .filled_by(game.current.bounds.features.size, id => id)
-    .filter(id => is_in_sight(game.last_corner, game.feature(id).at))
-    .sorted_by(id => (Int(heading_to(id)), yards_to(id)))
 }
 
 fn heading_to(id: Int) -> Heading { Heading.between(game.last_corner, game.feature(id).at) }
