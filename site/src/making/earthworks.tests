@@ -1,3 +1,4 @@
+import ./parish { Parish, parish_count }
 import ./route { propose_route }
 import ./terrain { terrain_for }
 
@@ -19,4 +20,23 @@ test "the ditch and the salt way each follow the bounds for a while" (seed: u16)
   }
 
   expect not layout.spare.any(site => markers.has(site))
+}
+
+// The rules know only the places that a way is listed as passing, but the player sees a line.
+test "no rival in any parish seems to stand on the ditch or the salt way that a clause names" {
+  set_time_limit(300s)
+  for number in 1..=parish_count {
+    charter = Parish(number).bounds.charter
+    for clause in charter.clauses {
+      (:along(course) | :on(course)) = clause.via else continue
+      if course is :brook(_) { continue }
+      [way] = charter.land.ways.filter(it => it.course == course) else panic("there's one of each")
+      for rival in charter.land.landmarks {
+        if rival.kind != clause.kind or way.through.has(rival.at) { continue }
+        for index in 1..way.through.size {
+          expect not passes(way.through[index - 1], way.through[index], rival.at, 40)
+        }
+      }
+    }
+  }
 }
