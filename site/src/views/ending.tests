@@ -16,6 +16,7 @@ test "a true walk lies exactly on the bounds" {
   expect tab.texts(css(".tally dd")) == ["12 of 12", "0", "0"]
   expect tab.attribute(css(".true-bounds"), "points") == true_corners
   expect tab.attribute(css(".survey .walked"), "points") == true_corners
+  expect tab.count(css(".outcome.found")) == 12
 }
 
 // The areas here were worked out by the shoelace formula.
@@ -55,6 +56,25 @@ test "a walk that strays over the bounds takes land from the neighbours" {
   expect tab.texts(css(".tally dt"))
     == ["markers found", "acres given away", "acres taken from neighbours"]
   expect tab.texts(css(".tally dd")) == ["1 of 12", "139", "17"]
+}
+
+test "the ending names every marker in its order and in its place" {
+  set_time_limit(90s)
+  tab = open_bramstow()
+  beat_each(tab, [answers[0], "A pylon"])
+  give_up(tab)
+  markers = [
+    "beacon", "great willow", "sheepfold", "rushy mere", "wolf pit", "hollow oak", "heathen barrow",
+    "hoar stone", "apple tree", "old thorn", "ford", "mill",
+  ]
+  (rows, titles) = (tab.texts(css(".answers .words")), tab.texts(css(".answers .now")))
+  expect rows.size == 12 and tab.texts(css(".outcome.found")) == ["Found"]
+  for index, marker in markers {
+    expect rows[index] == "{index + 1}. The {marker}" and answers[index].starts_with(titles[index])
+    [x, y] = true_corners.words().list()[index + 1].split(',').list().filter_map(it => it.to_int())
+      else panic("it's a pair")
+    expect tab.texts(css(".true-name[x='{x}'][y='{y + 54}']")) == ["{index + 1} {marker}"]
+  }
 }
 
 test "she can think better of giving up" {

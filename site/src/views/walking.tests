@@ -37,6 +37,31 @@ test "a wrong mark is accepted without a word, and can be taken back" {
   expect tab.is_visible("Beat this mark")
 }
 
+// The iron basket is right, the steps are the wrong landmark, and the pylon is modern.
+test "nothing on the screen tells a right mark from a wrong one" {
+  set_time_limit(120s)
+  choice = each(answers[0], "Some stone steps, 149", "A pylon")
+  tab = open_bramstow()
+  visit(tab, choice)
+  expect tab.texts(css(".close-look button")) == ["Beat this mark"]
+    and tab.count(css(".remark")) == 0
+  tab.click("Beat this mark")
+  expect tab.texts(css(".remark")) == ["You beat this for clause 1."]
+  expect tab.texts(css(".clause")) == ["From there south-east to the great willow."]
+  expect tab.texts(css(".pin")) == ["✠", "1"] and tab.count(css(".sketch .mark")) == 2
+  expect tab.count(css(".beaten")) == 2
+  expect tab.count(css(".advice")) == 0 and tab.count(css(".true-bounds, .true-name")) == 0
+}
+
+test "the haze begins at the edge of sight, and each pin stands on its mark" {
+  tab = open_bramstow()
+  beat_each(tab, answers[..1])
+  expect tab.attribute(css(".overlay .haze"), "d")
+    == "M0 0H2040V2040H0zM829 560a330 330 0 1 0 660 0a330 330 0 1 0 -660 0z"
+  expect tab.texts(css(".overlay [transform='translate(914 460)'] .pin")) == ["✠"]
+  expect tab.texts(css(".overlay [transform='translate(1159 560)'] .pin")) == ["1"]
+}
+
 test "a close look gives the clue, and says if the thing is out of sight" {
   set_time_limit(90s)
   tab = open_bramstow()
