@@ -15,6 +15,9 @@ import ./views/welcome { Welcome }
 
 const config = site.Config { base: "./" }
 
+// Giving up can't be undone, so no button or key does it without asking.
+claim before game.give_up() { dialog.confirm returned true }
+
 live welcomed = storage.slot("welcomed", false)
 
 var is_reading_help = not @welcomed.value

@@ -41,6 +41,7 @@ fn follow_the_words(parish: Parish) {
   }
 
   expect here == charter.corners[0] and visited == charter.corners
+  expect 11 <= visited.size <= 14
 }
 
 test "every parish can be made, and its written words lead once round its bounds" {

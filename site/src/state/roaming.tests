@@ -1,4 +1,5 @@
 import test_tabs { css, wait }
+import ../making/parish { Parish, ParishNumber }
 import ../playing { open_bramstow, wait_until_still, whereabouts }
 
 with test_tabs
@@ -59,4 +60,16 @@ test "a held finger steers her, until the browser cancels the touch" {
   stopped = whereabouts(tab)
   wait(1s)
   expect stopped.x < start.x - 200 and whereabouts(tab) == stopped
+}
+
+// Otherwise a marker could be impossible to beat, or she could beat one thing in place of another.
+test "she can stand beside each feature, and is never within reach of two" (number: ParishNumber) {
+  set_time_limit(120s)
+  features = Parish(number).bounds.features
+  places = features.map(feature => beside(feature.at))
+  expect places.all(at => 0 <= at.x <= map_yards and 0 <= at.y <= map_yards)
+  for id, feature in features {
+    expect feature.at.is_within(reach, places[id])
+    expect not features[..id].any(other => other.at.is_within(reach * 2, feature.at))
+  }
 }

@@ -1,5 +1,5 @@
 import test_tabs { css }
-import ../playing { answers, beat_each, give_up, open_bramstow, wait_until_still }
+import ../playing { answers, beat_each, give_up, open_bramstow, open_parish, wait_until_still }
 import ../rules/clause { Clause }
 
 test "he advises and then leads, and the reckoning remembers both" with test_tabs {
@@ -30,6 +30,21 @@ test "he names the first wrong mark, but only when he's asked" with test_tabs {
   expect tab.has_text(css(".advice"), "You went wrong at clause 2.")
   tab.click("Take back")
   expect tab.has_text(css(".advice"), "pollards")
+}
+
+test "he can lead her all the way round another parish, and home" with test_tabs {
+  set_time_limit(300s)
+  tab = open_parish(9999)
+  for step in 0..14 {
+    expect tab.is_visible("Clause {step + 1} of 14")
+    tab.press("h")
+    tab.press("h")
+    wait_until_still(tab)
+    tab.press("b")
+  }
+
+  expect tab.texts(css(".tally dd")) == ["13 of 13", "0", "0"]
+  expect tab.texts(css(".outcome")) == List.filled(13, "The shepherd led you to it")
 }
 
 test "he knows what a brook is called now" {

@@ -1,5 +1,5 @@
 import test_tabs { css, open_blank_tab, open_tab, wait }
-import ../playing { answers, beat_each, give_up, open_bramstow, whereabouts }
+import ../playing { answers, beat_each, give_up, open_bramstow, open_parish, whereabouts }
 import ../rules/point { Point }
 
 with test_tabs
@@ -52,6 +52,19 @@ test "a second tab keeps up with the first, and doesn't undo it" {
   wait(1s)
   one.reload()
   expect one.is_visible("Clause 2 of 13") and other.is_visible("Clause 2 of 13")
+}
+
+test "two tabs that are walking in different parishes keep both walks" {
+  set_time_limit(90s)
+  (one, other) = (open_bramstow(), open_parish(3))
+  other.key_down("left")
+  beat_each(one, answers[..1])
+  other.key_up("left")
+  other.click("Ask the shepherd")
+  one.reload()
+  other.reload()
+  expect one.is_visible("Clause 2 of 13") and one.is_visible("Ask the shepherd")
+  expect other.is_disabled("Take back") and other.is_visible("Have him lead")
 }
 
 test "an address that names no parish leads to one that does" {
