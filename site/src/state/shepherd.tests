@@ -32,6 +32,24 @@ test "he names the first wrong mark, but only when he's asked" with test_tabs {
   expect tab.has_text(css(".advice"), "pollards")
 }
 
+test "having found fault with one mark, he says nothing of the next until he's asked"
+    with test_tabs {
+  set_time_limit(120s)
+  tab = open_bramstow()
+  beat_each(tab, ["A pylon"])
+  tab.click("Ask the shepherd")
+  expect tab.has_text(css(".advice"), "You went wrong at clause 1.")
+  tab.click("Take back")
+  beat_each(tab, ["Some stone steps, 149"])
+  expect tab.count(css(".advice")) == 0
+
+  // Nor does he remember it when she starts again.
+  give_up(tab)
+  tab.click("Walk it again")
+  beat_each(tab, ["A pylon"])
+  expect tab.count(css(".advice")) == 0
+}
+
 test "he can lead her all the way round another parish, and home" with test_tabs {
   set_time_limit(300s)
   tab = open_parish(9999)

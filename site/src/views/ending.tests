@@ -77,6 +77,18 @@ test "the ending names every marker in its order and in its place" {
   }
 }
 
+test "the last map opens on the whole of the true bounds, with a key to its lines" {
+  set_time_limit(90s)
+  tab = open_bramstow()
+  give_up(tab)
+  (frame, bounds) = (tab.bounding_box(css(".survey-frame")), tab.bounding_box(css(".true-bounds")))
+  expect frame.x <= bounds.x and bounds.x + bounds.width <= frame.x + frame.width
+  expect frame.y <= bounds.y and bounds.y + bounds.height <= frame.y + frame.height
+  expect tab.attribute(css(".survey .haze"), "d") == "M0 0H2040V2040H0zM{true_corners}z"
+  expect tab.texts(css(".key .true")) == ["True bounds"]
+    and tab.texts(css(".key .hers")) == ["Your circuit"]
+}
+
 test "she can think better of giving up" {
   tab = open_bramstow()
   tab.click("Give up and see the bounds")

@@ -37,3 +37,10 @@ test "a marker doesn't win a tie" {
   expect tab.texts(css(".look-around li")).filter(it => it.ends_with("260 yards west"))
     == ["A low hump, 260 yards west", "A green mound on Grim's Dyke, 260 yards west"]
 }
+
+// Either brook's name could be in the clause.
+test "what stands where two brooks meet is on both" {
+  tab = open_parish(31)
+  tab.click(css(".look-around summary"))
+  expect tab.is_visible("A fence in the stream on Wimborne and on Cornbrook, 174 yards north")
+}

@@ -1,5 +1,6 @@
 import test_tabs { css, wait }
-import ../playing { answers, beat_each, open_bramstow, visit, wait_until_still }
+import ../playing { answers, beat_each, open_bramstow, visit, wait_until_still, whereabouts }
+import ../rules/point { Point }
 
 with test_tabs
 
@@ -11,6 +12,7 @@ test "she begins at the first marker, with the whole charter to read" {
 
   lines = tab.texts(css(".clauses .words"))
   expect lines.size == 14 and lines[0] == "First at the forked oak."
+  expect tab.texts(css(".clauses .numeral")).join(" ") == "✠ 1 2 3 4 5 6 7 8 9 10 11 12 13"
   expect lines[11] == "Thence north-east to the ford on the Hart's Bourne."
   expect lines[13] == "And so north-east to the forked oak, where it began."
 }
@@ -72,6 +74,25 @@ test "a close look gives the clue, and says if the thing is out of sight" {
   expect tab.count(css(".remark")) == 0
   tab.click("Take back")
   expect tab.texts(css(".remark")) == ["This is out of sight of your last mark."]
+}
+
+test "a close look at a field gives the name that's on the map" {
+  tab = open_bramstow()
+  visit(tab, "Turnip Close")
+  expect tab.texts(css(".close-look h2")) == ["Turnip Close"]
+}
+
+test "she's told that she's out of sight only once she has left the ring" {
+  set_time_limit(90s)
+  tab = open_bramstow()
+  start = Point { x: 914, y: 460 }
+  tab.key_down("down")
+  wait(2s)
+  expect start.is_within(330, whereabouts(tab)) and not start.is_within(280, whereabouts(tab))
+  expect not tab.is_visible("You're out of sight of your last mark.")
+  wait(300ms)
+  expect not start.is_within(330, whereabouts(tab)) and start.is_within(380, whereabouts(tab))
+  expect tab.is_visible("You're out of sight of your last mark.")
 }
 
 test "if she strays out of sight, she's offered the way back" {
