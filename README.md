@@ -25,32 +25,52 @@ The brief leaves two things open. Here, *within sight* means 330 yards, whatever
 The generator only proposes a route and its wording. A check then accepts or refuses them, each time that a parish is made, and the generator tries again. What's proved is that no charter can exist that breaks rule 1 or 3. That the generator always finds one is tested, on all 9,999 parishes.
 
 **1. Each clause fits exactly one landmark within sight of the previous one.**
-- Proved: a clause fits the next marker and no other landmark. The same is true after the land has aged, going only by what stands there today.
-- Only tested: how headings and "along" or "on" are read, and that the English says what the clause means. A separate reader follows the printed sentences round all 9,999 parishes.
+- Proved: a clause can be read as the next marker and as no other landmark. The same is true after the land has aged, going only by what stands there today. rules/reading.stet says what "read as" means, and shares no code with the check:
+  - The landmark is of the kind that's named, within 330 yards, and not underfoot.
+  - A heading takes in everything within 67 degrees of it, and nothing that's 68 or more off.
+  - "On" a way means that the way passes through the landmark. "Along" it means that one and the same way passes through both ends of the step.
+- The proof stops at a clause as data, and a way as a list of places.
+- Only tested: that the English says what the clause means, and that no rival seems to stand on the line of the ditch or the salt way that's named. Both are tried on all 9,999 parishes, the first by a separate reader that follows the printed sentences. That each way is drawn and named along its own course is tested on one parish.
 
 **2. Every vanished marker leaves a recognizable trace.**
 - Proved: every old landmark leaves a trace in the very same place, the trace stands for that kind of landmark and no other, and nothing modern stands for any.
-- Only tested: that each trace is drawn in its place, and has its own words and picture. Field names share a picture of a gate. Whether a person finds a clue fair is a matter of judgment.
+- The proof stops at a table of what each trace stands for. It says nothing of words or pictures.
+- Only tested, for every trace: that its title and close look point to its own kind of marker and no other, that the shepherd's advice on that kind mentions it if the marker has vanished, and that its picture has the right parts. These go by keys that are written by hand, in rules/clues.tests and pictures/gallery.tests. Field names share a picture of a gate.
+- Only tested, on some parishes: that each trace is drawn in its place, and can be walked up to.
+- Whether a person finds a clue fair, or a picture a good likeness, is a matter of judgment.
 
 **3. The markers come in order, and form one closed loop that never crosses itself.**
-- Proved: each clause leads to the next marker and the last to the first. No two of the straight legs between them share a point, except the corner where one ends and the next begins.
+- Proved: each clause leads to the next marker and the last to the first, and no marker comes twice. No two of the straight legs between them share a point, except the corner where one ends and the next begins.
+- The proof stops at the straight legs, so it doesn't cover the bends of a brook that a clause follows.
+- Only tested, on one parish: that the ending draws that loop and hers, and names the markers in order.
 
-It's also proved that nothing is beaten twice in a walk, apart from the start when the circuit closes, and that a finished walk's marks can't change. The proofs are about calls that return, and don't rule out a panic.
+**A number always gives the same parish.** Links and saved walks depend on this. It's only tested, against fingerprints of all 9,999 parishes in making/gazetteer.tests. Those cover the land and the clauses, but not their wording. The gate makes them with native code, and `stet test --js site/src/making/gazetteer.tests` makes them with the page's JavaScript.
 
-The score, the acres, walking, saving, what the shepherd does and everything that the page shows are only tested. Acres are measured in plots of five yards square, and rounded.
+**The page doesn't give the answer away.** It's proved that the list of what's in sight has every feature within 330 yards and no other, in an order that goes only by where they stand. That the page shows that list, and treats a right mark like a wrong one, is only tested.
+
+These are proved of the walk too:
+- Any new mark is accepted until only the closing clause is left, and then only the start. So someone who follows the charter can always beat the next marker.
+- Nothing is beaten twice, apart from the start when the circuit closes. Taking back removes just the last mark, and a finished walk's marks can't change.
+- The score is the number of markers that she beat in their turn. The mistake that the shepherd finds is her first.
+- Whatever marks were saved, a walk that's taken up again starts at the first marker and names only features that exist. Keeping a walk in the diary leaves those in other parishes alone, apart from the oldest when there are more than twenty.
+- No button or key gives up a walk without asking. This one relies on Stet's experimental model of a page.
+
+The proofs are about calls that return, and don't rule out a panic. No claim says that the page passes these rules the right values.
+
+The acres, walking, the browser's storage, what the shepherd says and does, and everything that the page shows are only tested. Acres are measured in plots of five yards square, and rounded. On generated walks they're within an acre of a second way of measuring. Nothing checks the colours.
 
 ## The code
 
 | In site/src | What's there |
 |-|-|
-| rules/ | The rules and their claims. Start with charter.stet and bounds.stet. |
+| rules/ | The rules and their claims. Start with reading.stet, charter.stet and bounds.stet. |
 | making/ | The generator. parish.stet calls the rest in order. |
 | pictures/ | A picture for each landmark and trace, as data. |
 | drawing/ | The map. |
 | state/ | The walk in progress, input and saving. |
 | views/ | The screens and dialogs. |
 
-A saved walk names its parish only by number. So a change to the generator gives old links and old walks a different parish.
+A saved walk names its parish only by number. So a change to the generator would give old links and old walks a different parish, and the fingerprints are there to stop that.
 
 The page uses Stet's look, icons, dialog, toasts and shortcuts, and extra/zoomable for the last map. It leaves these:
 - **extra/zoomable, for the close view.** That has to follow the walker, and zooming out would give the game away.
