@@ -37,6 +37,9 @@ pub fn first_mistake(walk: Walk, bounds: Bounds) -> Int? {
   claim every step in 0..(result else walk.step()) { bounds.answers(step, walk.marks[step + 1]) }
 
   for step in 0..walk.step() {
+    // The prover can do without this, but only after a long search.
+    invariant every earlier in 0..step { bounds.answers(earlier, walk.marks[earlier + 1]) }
+
     if not bounds.answers(step, walk.marks[step + 1]) { return step }
   }
 
