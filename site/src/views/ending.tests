@@ -112,3 +112,15 @@ test "the verdict worsens below all, three quarters and a third" {
     found => "{verdict(Reckoning { ..tally, found }).cut_last(' ').1 else ""}"
   ) == ["beaten", "vicar", "vicar", "law", "law", "mislaid"]
 }
+
+// On a phone this button takes the place of "Close the circuit", so it gets the rest of a double
+// tap.
+test "one press of Walk it again doesn't erase a finished walk" {
+  set_time_limit(90s)
+  tab = open_bramstow()
+  beat_each(tab, answers[..1])
+  give_up(tab)
+  tab.click("Walk it again")
+  tab.reload()
+  expect tab.texts(css(".tally dd")).first() == "1 of 12"
+}
