@@ -15,8 +15,9 @@ import ./views/welcome { Welcome }
 
 const config = site.Config { base: "./" }
 
-// Giving up can't be undone, so no button or key does it without asking.
+// Giving up and starting again can't be undone, so no button or key does either without asking.
 claim before game.give_up() { dialog.confirm returned true }
+claim before visit.start_again() { dialog.confirm returned true }
 
 live welcomed = storage.slot("welcomed", false)
 
