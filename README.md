@@ -53,7 +53,7 @@ These are proved of the walk too:
 - Nothing is beaten twice, apart from the start when the circuit closes. Taking back removes just the last mark, and a finished walk's marks can't change.
 - The score is the number of markers that she beat in their turn. The mistake that the shepherd finds is her first.
 - Whatever marks were saved, a walk that's taken up again starts at the first marker and names only features that exist. Keeping a walk in the diary leaves those in other parishes alone, apart from the oldest when there are more than twenty.
-- No button or key gives up a walk without asking. This one relies on Stet's experimental model of a page.
+- No button or key gives up a walk, or starts it again, without asking. This one relies on Stet's experimental model of a page.
 
 The proofs are about calls that return, and don't rule out a panic. No claim says that the page passes these rules the right values.
 

@@ -46,6 +46,7 @@ test "having found fault with one mark, he says nothing of the next until he's a
   // Nor does he remember it when she starts again.
   give_up(tab)
   tab.click("Walk it again")
+  tab.click("Start again")
   beat_each(tab, ["A pylon"])
   expect tab.count(css(".advice")) == 0
 }

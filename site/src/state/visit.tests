@@ -37,6 +37,7 @@ test "a finished walk stays finished, until she walks it again or moves on" {
   give_up(tab)
   tab.reload()
   tab.click("Walk it again")
+  tab.click("Start again")
   expect tab.is_visible("Clause 1 of 13")
   expect tab.texts(css(".close-look h2")) == ["A pair of stumps"]
   give_up(tab)

@@ -1,4 +1,5 @@
 // The screen for when the walk is over.
+import widgets/dialog
 import ../drawing/features { Vignette }
 import ../rules/aging { trace_left_by }
 import ../rules/reckoning { Reckoning, reckon }
@@ -21,12 +22,24 @@ pub view Ending() {
     </dl>
     <div class="row onward">
       <button class="primary" on.click={visit.go_elsewhere()}>"Walk another parish"</button>
-      <button on.click={visit.start_again()}>"Walk it again"</button>
+      <button on.click={await start_again()}>"Walk it again"</button>
     </div>
     <ol class="clauses answers">
       for step in 0..@tally.sought { <Answer step={step}/> }
     </ol>
   </aside>
+}
+
+fn start_again() {
+  if await dialog.confirm(
+    "Walk it again?",
+    detail: "This circuit and its score will be rubbed out.",
+    accept: "Start again",
+    decline: "Keep this walk",
+    is_destructive: true,
+  ) {
+    visit.start_again()
+  }
 }
 
 fn verdict(tally: Reckoning) -> Text {

@@ -121,6 +121,7 @@ test "one press of Walk it again doesn't erase a finished walk" {
   beat_each(tab, answers[..1])
   give_up(tab)
   tab.click("Walk it again")
+  tab.click("Keep this walk")
   tab.reload()
   expect tab.texts(css(".tally dd")).first() == "1 of 12"
 }
