@@ -108,3 +108,12 @@ test "a walk that an earlier version saved in the last parish opens where it was
   give_up(tab)
   expect tab.texts(css(".outcome"))[..3] == ["The shepherd led you to it", "Found", "Not reached"]
 }
+
+test "looking through twenty other parishes doesn't cost her the one walk that she has begun" {
+  set_time_limit(180s)
+  tab = open_bramstow()
+  beat_each(tab, answers[..1])
+  for other in 3..23 { tab.visit("/?parish={other}") }
+  tab.visit("/?parish=2")
+  expect tab.texts(css(".progress")) == ["Clause 2 of 13"]
+}
