@@ -15,6 +15,14 @@ pub data Entry {
   track: List<Point>,
 }
 
+// Whether she has done anything in this parish, besides opening it.
+fn Entry.is_begun(self) -> Bool {
+  @marks.size > 1
+    or @is_over
+    or @help.any(given => given != :unaided)
+    or @track.any(at => at != @track[0])
+}
+
 // There's at most one entry for each parish, and the newest is last.
 pub data Diary { entries: List<Entry> = [] }
 pub Diary is Json
@@ -30,6 +38,12 @@ pub fn Diary.keep(edit self, entry: Entry) {
   // The walks in other parishes stay as they were, apart from the oldest when there's no room.
   spec others = (old @entries).filter(it => it.parish != entry.parish)
   claim @entries == others[max(others.size - 19, 0)..] + [entry]
+
+  // The harm to rule out is losing a walk in another parish while there's room for it.
+  spec walks = (old @entries).filter(it => it.parish != entry.parish and it.is_begun())
+  claim if walks.size < 20 or not entry.is_begun() {
+    every walk in walks { @entries.has(walk) }
+  }
 
   @entries.retain(it => it.parish != entry.parish)
   @entries.push(entry)

@@ -33,3 +33,13 @@ test "the diary keeps the twenty parishes that were walked last" {
 
   expect kept.entries.size == 20 and kept.entry_for(2) is none and kept.entry_for(1) is not none
 }
+
+test "a mark, a question, a step or giving up begins a walk" {
+  start = Point { x: 5, y: 5 }
+  opened = Entry { parish: 1, marks: [0], help: [:unaided], is_over: false, track: [start, start] }
+  expect not opened.is_begun()
+  expect Entry { ..opened, marks: [0, 1] }.is_begun()
+  expect Entry { ..opened, help: [:told] }.is_begun()
+  expect Entry { ..opened, track: [start, start.moved(1, 0), start] }.is_begun()
+  expect Entry { ..opened, is_over: true }.is_begun()
+}
