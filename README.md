@@ -16,7 +16,7 @@ It's a page of HTML and SVG, written in Stet. Stet's pages are experimental, and
 - **Ask the shepherd** (H) if you're stuck. He points out a wrong mark, or gives advice, and then leads the way. A marker that he helped with still counts, and the ending says that he did.
 - The last clause leads back to the start. If you give up first, your circuit is closed as it stands.
 
-There are 9,999 parishes, each with 11 to 14 markers and an address such as `?parish=2` to send to a friend. The browser keeps your walks in the last twenty. A first visit picks one at random.
+There are 9,999 parishes, each with 11 to 14 markers and an address such as `?parish=2` to send to a friend. The browser keeps your last twenty walks, and a parish that you've only opened isn't one of them. A first visit picks one at random.
 
 ## The rules that it keeps
 
@@ -52,7 +52,7 @@ These are proved of the walk too:
 - Any new mark is accepted until only the closing clause is left, and then only the start. So someone who follows the charter can always beat the next marker.
 - Nothing is beaten twice, apart from the start when the circuit closes. Taking back removes just the last mark, and a finished walk's marks can't change.
 - The score is the number of markers that she beat in their turn. The mistake that the shepherd finds is her first.
-- Whatever marks were saved, a walk that's taken up again starts at the first marker and names only features that exist. Keeping a walk in the diary leaves those in other parishes alone, apart from the oldest when there are more than twenty.
+- Whatever marks were saved, a walk that's taken up again starts at the first marker and names only features that exist. Keeping a walk in the diary leaves those in other parishes alone, apart from the oldest when there are more than twenty. Only opening a parish never drops one.
 - No button or key gives up a walk, or starts it again, without asking. This one relies on Stet's experimental model of a page.
 
 The proofs are about calls that return, and don't rule out a panic. No claim says that the page passes these rules the right values.

@@ -4,7 +4,7 @@ import ./bounds { Bounds }
 import ./point { Point }
 import ./walk { Help, Walk }
 
-const most_entries = 20
+const most_walks = 20
 
 // `track` ends where she's standing.
 pub data Entry {
@@ -31,23 +31,28 @@ pub fn Diary.entry_for(self, parish: Int) -> Entry? {
   @entries.last_where(it => it.parish == parish)
 }
 
+// A parish that she has only opened is noted until the next entry comes, and isn't one of the
+// twenty walks.
 pub fn Diary.keep(edit self, entry: Entry) {
-  claim @entries.last() == entry and @entries.size <= 20
+  claim @entries.last() == entry
   claim @entries.count(it => it.parish == entry.parish) == 1
+  claim if entry.is_begun() { @entries.size <= 20 }
 
   // The walks in other parishes stay as they were, apart from the oldest when there's no room.
-  spec others = (old @entries).filter(it => it.parish != entry.parish)
-  claim @entries == others[max(others.size - 19, 0)..] + [entry]
+  spec walks = (old @entries).filter(it => it.parish != entry.parish and it.is_begun())
+  spec dropped = if entry.is_begun() { max(walks.size - 19, 0) } else { 0 }
+  claim @entries == walks[dropped..] + [entry]
 
   // The harm to rule out is losing a walk in another parish while there's room for it.
-  spec walks = (old @entries).filter(it => it.parish != entry.parish and it.is_begun())
   claim if walks.size < 20 or not entry.is_begun() {
     every walk in walks { @entries.has(walk) }
   }
 
-  @entries.retain(it => it.parish != entry.parish)
+  @entries.retain(it => it.parish != entry.parish and it.is_begun())
   @entries.push(entry)
-  if @entries.size > most_entries { @entries.remove_range(0, @entries.size - most_entries) }
+  if entry.is_begun() and @entries.size > most_walks {
+    @entries.remove_range(0, @entries.size - most_walks)
+  }
 }
 
 // Whether a walk starts at the first marker, has room for each clause, and names only real

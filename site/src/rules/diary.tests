@@ -28,10 +28,18 @@ test "any walk is the same after it's replayed" (moves: List<Move>) {
 test "the diary keeps the twenty parishes that were walked last" {
   var kept = Diary {}
   for parish in List.filled_by(20, index => index + 1) + [1, 21] {
-    kept.keep(Entry { parish, marks: [], help: [], is_over: false, track: [] })
+    kept.keep(Entry { parish, marks: [0, 1], help: [], is_over: false, track: [] })
   }
 
   expect kept.entries.size == 20 and kept.entry_for(2) is none and kept.entry_for(1) is not none
+
+  // Of those that she goes on to open, only the last is noted.
+  walks = copy kept.entries
+  for parish in 30..60 {
+    opened = Entry { parish, marks: [0], help: [], is_over: false, track: [] }
+    kept.keep(opened)
+    expect kept.entries == walks + [opened]
+  }
 }
 
 test "a mark, a question, a step or giving up begins a walk" {
