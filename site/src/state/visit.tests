@@ -117,3 +117,14 @@ test "looking through twenty other parishes doesn't cost her the one walk that s
   tab.visit("/?parish=2")
   expect tab.texts(css(".progress")) == ["Clause 2 of 13"]
 }
+
+test "a second tab doesn't undo the steps that she took in the first" {
+  set_time_limit(90s)
+  (one, other) = (open_bramstow(), open_bramstow())
+  one.key_down("down")
+  wait(3s)
+  one.key_up("down")
+  reached = whereabouts(one)
+  other.click("Ask the shepherd")
+  expect reached.y > 850 and whereabouts(one) == reached
+}
