@@ -1,5 +1,7 @@
-import test_tabs { css, open_blank_tab, open_tab, wait }
-import ../playing { answers, beat_each, give_up, open_bramstow, open_parish, whereabouts }
+import test_tabs { BrowserTab, css, open_blank_tab, open_tab, wait }
+import ../playing {
+  answers, beat_each, give_up, open_bramstow, open_parish, wait_until_still, whereabouts,
+}
 import ../rules/point { Point }
 
 with test_tabs
@@ -127,4 +129,58 @@ test "a second tab doesn't undo the steps that she took in the first" {
   reached = whereabouts(one)
   other.click("Ask the shepherd")
   expect reached.y > 850 and whereabouts(one) == reached
+}
+
+type Move = steer | ask | be_led | beat | take_back
+
+fn make(tab: BrowserTab, move: Move) {
+  match move {
+    :steer => {
+      tab.key_down("down")
+      wait(1s)
+      tab.key_up("down")
+    }
+    :ask => tab.press("h")
+    :be_led => for _ in 0..2 { tab.press("h") }
+    :beat => tab.press("b")
+    :take_back => tab.press("u")
+  }
+
+  wait_until_still(tab)
+}
+
+// Her marks, her track, her place and the help that she has had.
+fn walk_shown(tab: BrowserTab) -> (Text?, Text?, Point, Bool) {
+  (
+    tab.attribute(css(".sketch .walked"), "points"),
+    tab.attribute(css(".sketch .track"), "points"),
+    whereabouts(tab),
+    tab.is_visible("Have him lead"),
+  )
+}
+
+// Each move is made in the first tab in one run, and in the second in the other.
+test "moves that are shared between two tabs make the same walk as they would in one" {
+  set_time_limit(180s)
+  first_turn = each(0, 1)
+  tabs = [open_bramstow(), open_bramstow()]
+  alone = open_tab("/?parish=2", browser: "another")
+  alone.click("Take up the wand")
+  alone.set_frame_rate(10)
+  for turn, move in [Move.steer, :be_led, :beat, :ask, :steer, :take_back, :steer, :steer] {
+    make(tabs[(first_turn + turn) % 2], move)
+    make(alone, move)
+    expect walk_shown(tabs[0]) == walk_shown(tabs[1])
+    expect walk_shown(tabs[0]) == walk_shown(alone)
+  }
+}
+
+test "a save in another parish doesn't stop her, or pull her back, while she's walking" {
+  set_time_limit(90s)
+  (one, other) = (open_bramstow(), open_parish(3))
+  one.key_down("down")
+  wait(1s)
+  other.click("Ask the shepherd")
+  wait(1s)
+  expect whereabouts(one).y > 472 + 270
 }
