@@ -12,6 +12,10 @@ live saved = storage.slot("walks", Diary {}, on.outside_change: catch_up())
 // This is none only until the address has been read.
 pub var number: ParishNumber? = none
 
+// This parish's entry as this tab last read or saved it, which tells her moves here from those in
+// another tab.
+var last_known: Entry? = none
+
 pub fn go_to(next: ParishNumber) { router.push("?parish={next}") }
 
 pub fn go_elsewhere() {
@@ -41,6 +45,7 @@ fn resume(take place: Parish, entry: Entry?) {
   game.begin(place, walked)
   roaming.begin(entry?.track else [])
   shepherd.forget()
+  @last_known = entry
 }
 
 task save {
@@ -54,12 +59,14 @@ task save {
     track: roaming.player.track + [roaming.player.at()],
   }
 
+  @last_known = entry
+
   // Saving what another tab has just saved could overwrite its next move.
   if @saved.value.entry_for(entry.parish) != entry { @saved.change(it => it.keep(entry)) }
 }
 
-// If another tab has got further with this parish, the next save here mustn't undo that.
+// If she has moved in this parish in another tab, the next save here mustn't undo that.
 fn catch_up() {
   entry = @saved.value.entry_for(@number else return) else return
-  if entry.replay(game.current.bounds) != game.circuit { resume(game.current, entry) }
+  if entry != @last_known { resume(game.current, entry) }
 }

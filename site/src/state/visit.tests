@@ -131,6 +131,14 @@ test "a second tab doesn't undo the steps that she took in the first" {
   expect reached.y > 850 and whereabouts(one) == reached
 }
 
+// Opens Bramstow in another browser, which has its own storage.
+fn open_elsewhere() -> BrowserTab {
+  tab = open_tab("/?parish=2", browser: "another")
+  tab.click("Take up the wand")
+  tab.set_frame_rate(10)
+  tab
+}
+
 type Move = steer | ask | be_led | beat | take_back
 
 fn make(tab: BrowserTab, move: Move) {
@@ -163,10 +171,7 @@ fn walk_shown(tab: BrowserTab) -> (Text?, Text?, Point, Bool) {
 test "moves that are shared between two tabs make the same walk as they would in one" {
   set_time_limit(180s)
   first_turn = each(0, 1)
-  tabs = [open_bramstow(), open_bramstow()]
-  alone = open_tab("/?parish=2", browser: "another")
-  alone.click("Take up the wand")
-  alone.set_frame_rate(10)
+  (tabs, alone) = ([open_bramstow(), open_bramstow()], open_elsewhere())
   for turn, move in [Move.steer, :be_led, :beat, :ask, :steer, :take_back, :steer, :steer] {
     make(tabs[(first_turn + turn) % 2], move)
     make(alone, move)
@@ -183,4 +188,28 @@ test "a save in another parish doesn't stop her, or pull her back, while she's w
   other.click("Ask the shepherd")
   wait(1s)
   expect whereabouts(one).y > 472 + 270
+}
+
+// A phone freezes the tabs that aren't showing.
+test "a tab that slept through another's moves doesn't undo them" {
+  set_time_limit(90s)
+  (tab, other) = (open_bramstow(), open_elsewhere())
+  beat_each(other, answers[..2])
+  tab.hide()
+  tab.store(:local, "walks", other.stored(:local, "walks"), is_heard: false)
+  tab.show()
+  tab.press("h")
+  tab.reload()
+  expect tab.texts(css(".progress")) == ["Clause 3 of 13"]
+}
+
+test "when nothing more can be saved, she's told and can still walk on" {
+  set_time_limit(90s)
+  tab = open_bramstow()
+  tab.set_storage_full(true)
+  beat_each(tab, answers[..2])
+  tab.hide()
+  tab.show()
+  expect tab.has_text(css("[role=alert]"), "couldn't be saved")
+  expect tab.texts(css(".progress")) == ["Clause 3 of 13"]
 }
