@@ -12,14 +12,17 @@ pub const all: List<Command<Order>> = [
   Command { id: Order.ask, label: "Ask the shepherd", keys: "h" },
 ]
 
-var listener = shortcuts.Listener()
+fn order_for(event: KeyEvent) -> Order? {
+  var listener = shortcuts.Listener()  // No shortcut has two keys, so there's nothing to remember.
+  listener.press(event, all)
+}
 
 pub fn press(event: KeyEvent) {
   roaming.hold_key(event)
 
   // A key that's held a moment too long shouldn't take back the whole walk.
   if event.repeat or game.circuit.is_over { return }
-  match @listener.press(event, all) else return {
+  match order_for(event) else return {
     :beat => game.beat(roaming.nearby else return)
     :take_back => game.take_back()
     :ask => shepherd.ask()
