@@ -12,7 +12,9 @@ pub const all: List<Command<Order>> = [
   Command { id: Order.ask, label: "Ask the shepherd", keys: "h" },
 ]
 
+// Some layouts have one of these letters where a walking key is, and there it only walks.
 fn order_for(event: KeyEvent) -> Order? {
+  if roaming.is_walking_key(event) { return none }
   var listener = shortcuts.Listener()  // No shortcut has two keys, so there's nothing to remember.
   listener.press(event, all)
 }

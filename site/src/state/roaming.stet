@@ -50,10 +50,12 @@ table direction_of(code: Str) -> (F64, F64)? {
   else                   => none
 }
 
+pub fn is_walking_key(event: KeyEvent) -> Bool { direction_of(event.code) is not none }
+
 pub fn hold_key(event: KeyEvent) {
   // A Mac doesn't report the keys that are let go while Command is down.
   if event.ctrl or event.meta or event.alt { return let_go() }
-  if direction_of(event.code) is none or game.circuit.is_over { return }
+  if not is_walking_key(event) or game.circuit.is_over { return }
   event.prevent_default()
   @held_keys.add(event.code)
 }
