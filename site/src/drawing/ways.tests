@@ -1,6 +1,6 @@
 import test_tabs { BrowserTab, css }
 import ../making/parish { Parish }
-import ../playing { give_up, open_bramstow }
+import ../playing { give_up, open_bramstow, open_parish }
 import ../rules/point { Point }
 
 with test_tabs
@@ -77,4 +77,19 @@ test "each way's name is written along it, today and in the charter's year" {
   give_up(tab)
   tab.type("Turn back the years", "995")
   expect_names(tab, "ditch", "salt way", "Hart's Bourne", "Sand Brook")
+}
+
+test "where the salt way runs along the ditch, their names are on either side" {
+  set_time_limit(90s)
+  tab = open_parish(1061)
+  var drops = List<Int>()
+  for number in 0..4 {
+    for index in 0..12 {
+      if tab.count(css("#way-{number}-{index}[d='M795,803 L885,720']")) == 1 {
+        drops.push(tab.attribute(css("#way-{number}-{index} + text"), "dy")?.to_int() else 0)
+      }
+    }
+  }
+
+  expect drops.size == 2 and drops[0] < 0 and drops[1] > 0
 }
