@@ -1,4 +1,5 @@
 // Turns places into SVG's path data. One unit of a drawing is one yard.
+import ../rules/land { Way }
 import ../rules/point { Point }
 
 pub fn pair(at: Point) -> Text { "{at.x},{at.y}" }
@@ -23,9 +24,17 @@ pub fn smooth(places: [Point]) -> Text {
   path
 }
 
+// A way's stretches from place to place. Each is drawn eastward, so that its name is upright.
+pub fn stretches(way: Way) -> List<Text> {
+  List.filled_by(way.through.size - 1, index => {
+    ends = way.through[index..index + 2].sorted_by(at => at.x)
+    if way.course is :brook(_) { meander(ends[0], ends[1]) } else { straight(ends[0], ends[1]) }
+  })
+}
+
 // One reach of a brook. It runs due north or south at both ends, so that a bridge or a mill can be
 // drawn the same way wherever it stands.
-pub fn meander(from: Point, to: Point) -> Text {
+fn meander(from: Point, to: Point) -> Text {
   if (to.x - from.x).abs() > 70 { return "M{pair(from)}{bend(from, to)}" }
   bulge = from.toward(to, 0.5).moved(if (from.y + to.y) % 2 == 0 { 17 } else { -17 }, 0)
   "M{pair(from)}{bend(from, bulge)}{bend(bulge, to)}"

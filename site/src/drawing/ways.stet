@@ -1,17 +1,10 @@
 // Brooks, lanes, the ditch and the salt way.
 import ../rules/land { Course, Way }
 import ../rules/point { Point }
-import ./paths { meander, smooth, straight }
+import ./labels { labels_for }
+import ./paths { smooth, stretches }
 
 const renaming_year = 1500
-
-// A way's stretches from place to place. Each is drawn eastward, so that its name is upright.
-fn stretches(way: Way) -> List<Text> {
-  List.filled_by(way.through.size - 1, index => {
-    ends = way.through[index..index + 2].sorted_by(at => at.x)
-    if way.course is :brook(_) { meander(ends[0], ends[1]) } else { straight(ends[0], ends[1]) }
-  })
-}
 
 pub view Ways(ways: [Way], lanes: [List<Point>]) {
   live ditch = ways.filter(way => way.course == :ditch).flat_map(stretches).join(" ")
@@ -35,17 +28,15 @@ pub view Ways(ways: [Way], lanes: [List<Point>]) {
   </g>
 }
 
-// Every stretch is named, since the close view shows only one or two.
 pub view WayNames(ways: [Way], year: Int) {
-  for number, way in ways key number {
-    for index, stretch in stretches(way) key index {
-      <path id="way-{number}-{index}" fill="none" d={stretch}/>
-      <text class="way-name" class.wet={way.course is :brook(_)} dy="-13">
-        <textPath href="#way-{number}-{index}" startOffset="50%">
-          {name_in(year, way.course)}
-        </textPath>
-      </text>
-    }
+  for index, label in labels_for(ways) key index {
+    course = ways[label.way].course
+    <path id="way-{label.way}-{label.stretch}" fill="none" d={label.path}/>
+    <text class="way-name" class.wet={course is :brook(_)} dy={label.drop}>
+      <textPath href="#way-{label.way}-{label.stretch}" startOffset="50%">
+        {name_in(year, course)}
+      </textPath>
+    </text>
   }
 }
 
