@@ -30,7 +30,7 @@ The generator only proposes a route and its wording. A check then accepts or ref
   - A heading takes in everything within 67 degrees of it, and nothing that's 68 or more off.
   - "On" a way means that the way passes through the landmark. "Along" it means that one and the same way passes through both ends of the step.
 - The proof stops at a clause as data, and a way as a list of places.
-- Only tested: that the English says what the clause means, and that no rival seems to stand on the line of the ditch or the salt way that's named. Both are tried on all 9,999 parishes, the first by a separate reader that follows the printed sentences. That each way is drawn and named along its own course is tested on one parish.
+- Only tested: that the English says what the clause means, and that no rival seems to stand on the line of the ditch or the salt way that's named. Both are tried on all 9,999 parishes, the first by a separate reader that follows the printed sentences. That each way is drawn and named along its own course is tested on one parish, and that two which share a stretch are named on either side of it, on all of them.
 
 **2. Every vanished marker leaves a recognizable trace.**
 - Proved: every old landmark leaves a trace in the very same place, the trace stands for that kind of landmark and no other, and nothing modern stands for any.

@@ -3,6 +3,7 @@ import ../rules/land { Way }
 import ./paths { stretches }
 
 const above = -13
+const below = 20
 
 // The name of the way numbered `way`, which follows one of its stretches `drop` yards below it.
 pub data Label { way: Int, stretch: Int, path: Text, drop: Int }
@@ -12,7 +13,9 @@ pub fn labels_for(ways: [Way]) -> List<Label> {
   var labels = List<Label>()
   for number, way in ways {
     for index, path in stretches(way) {
-      labels.push(Label { way: number, stretch: index, path, drop: above })
+      // The salt way may run along the ditch, where both go on beyond the bounds.
+      drop = if labels.any(other => other.path == path) { below } else { above }
+      labels.push(Label { way: number, stretch: index, path, drop })
     }
   }
 
