@@ -9,14 +9,23 @@ It's a page of HTML and SVG, written in Stet. Stet's pages are experimental, and
     stet prove
     stet release        # writes the site to site/dist
 
+## Open questions for the owner
+
+The first two can't be changed without changing published parishes.
+
+- **Should a rival be allowed right on the edge of sight?** In 730 clauses, something that would fit stands within ten yards outside the dotted ring, so part of its picture is inside. In parish 78, clause 11, it's out by under two inches. A close look does say that it's out of sight. Most of these clauses have no heading, and could be given one.
+- **Should traces have believable dates?** Each gets a year from 1100 to 1950 at random, so turning back the years shows a survey pillar before 1500 in most parishes.
+- **Should the true bounds follow a brook's bends?** They go straight from marker to marker, even where a clause says "along" a brook, and the acres go by that line.
+- **Should just reopening a walk make it the latest?** Today only a move does. So if you look at a new parish, go Back and leave, the bare address opens the new one.
+
 ## Playing
 
 - Tap or hold on the map to walk, or use the arrow keys or WASD. On another keyboard layout, the keys in WASD's places walk and do nothing else. Hedges and brooks don't stop you. The list under the charter gives what's in sight in words, and takes you there.
 - Look closely at things, since some are newer than they seem. **Beat** (B) the one that you think the clause means. You aren't told if you're right, and you can **take it back** (U).
 - **Ask the shepherd** (H) if you're stuck. He points out a wrong mark, or gives advice, and then leads the way. A marker that he helped with still counts, and the ending says that he did.
-- The last clause leads back to the start. If you give up first, your circuit is closed as it stands.
+- The last clause leads back to the start. If you give up first, your circuit is closed as it stands. **Walk it again** rubs out the finished walk.
 
-There are 9,999 parishes, each with 11 to 14 markers and an address such as `?parish=2` to send to a friend. The browser keeps your last twenty walks, and a parish that you've only opened isn't one of them. A first visit picks one at random.
+There are 9,999 parishes, each with 11 to 14 markers and an address such as `?parish=2` to send to a friend. The browser keeps your last twenty walks, and a parish that you've only opened isn't one of them. A first visit picks a parish at random. Two tabs in one parish share a walk, and steps are saved each time that you stop.
 
 ## The rules that it keeps
 
@@ -52,7 +61,8 @@ These are proved of the walk too:
 - Any new mark is accepted until only the closing clause is left, and then only the start. So someone who follows the charter can always beat the next marker.
 - Nothing is beaten twice, apart from the start when the circuit closes. Taking back removes just the last mark, and a finished walk's marks can't change.
 - The score is the number of markers that she beat in their turn. The mistake that the shepherd finds is her first.
-- Whatever marks were saved, a walk that's taken up again starts at the first marker and names only features that exist. Keeping a walk in the diary leaves those in other parishes alone, apart from the oldest when there are more than twenty. Only opening a parish never drops one.
+- Whatever marks were saved, a walk that's taken up again starts at the first marker and names only features that exist. That it's the very walk that was saved is only tested.
+- Saving a walk leaves those in other parishes alone, apart from the oldest when there are more than twenty. Just opening a parish drops none. Telling a walk from a parish that's only been opened is tested, and not proved.
 - No button or key gives up a walk, or starts it again, without asking. This one relies on Stet's experimental model of a page.
 
 The proofs are about calls that return, and don't rule out a panic. No claim says that the page passes these rules the right values.
