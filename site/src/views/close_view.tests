@@ -1,4 +1,5 @@
 import test_tabs { BrowserTab, becomes_true, css }
+import ../making/parish { Parish, ParishNumber }
 import ../playing { beat_each, open_parish, wait_until_still }
 
 with test_tabs
@@ -37,4 +38,38 @@ test "stumps that are inches out of sight are faded, and can still be looked at 
   expect tab.texts(css(".remark")) == ["This is out of sight of your last mark."]
   tab.click("Beat this mark")
   expect tab.texts(css(".gloss")).last() == "A pair of stumps" and not is_faded(tab, stumps)
+}
+
+// She has beaten any feature at all, right or wrong.
+test "what's in full colour is just what's listed as in sight, and her last mark" (
+  number: ParishNumber,
+  choice: u8,
+) {
+  set_time_limit(180s)
+  features = Parish(number).bounds.features
+  mark = Int(choice) % features.size
+  entry = `"marks":[0,` + "{mark}" + `],"help":[],"is_over":false,"track":[]`
+  tab = open_parish(1)
+  tab.store(:local, "walks", `{"entries":[{"parish":` + "{number},{entry}" + `}]}`)
+  tab.visit("/?parish={number}")
+  tab.click(css(".look-around summary"))
+  listed = tab.texts(css(".look-around li"))
+
+  from = features[mark].at
+  near = features.filter(it => (it.at.x - from.x).pow(2) + (it.at.y - from.y).pow(2) <= 330 * 330)
+  expect tab.count(css(".feature:not(.faded)")) == near.size and listed.size == near.size - 1
+  expect tab.count(css(".feature")) == features.size
+  for thing in near {
+    yards = " {from.distance_to(thing.at).to_fixed(0)} yards "
+    expect not is_faded(tab, "{thing.at.x} {thing.at.y}")
+    expect thing.at == from
+      or listed.any(it => it.starts_with(thing.title()) and it.contains(yards))
+  }
+}
+
+// What comes later in a drawing is on top.
+test "the haze and the ring lie under every thing, so they can't cut one in two" {
+  tab = open_parish(689)
+  expect tab.count(css(".haze")) == 1 and tab.count(css(".sight")) == 1
+  expect tab.count(css(".haze ~ .sight ~ .feature")) == Parish(689).bounds.features.size
 }
