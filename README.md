@@ -11,9 +11,8 @@ It's a page of HTML and SVG, written in Stet. Stet's pages are experimental, and
 
 ## Open questions for the owner
 
-The first two can't be changed without changing published parishes.
+The first can't be changed without changing published parishes.
 
-- **Should a rival be allowed right on the edge of sight?** In 730 clauses, something that would fit stands within ten yards outside the dotted ring, so part of its picture is inside. In parish 78, clause 11, it's out by under two inches. A close look does say that it's out of sight. Most of these clauses have no heading, and could be given one.
 - **Should traces have believable dates?** Each gets a year from 1100 to 1950 at random, so turning back the years shows a survey pillar before 1500 in most parishes.
 - **Should the true bounds follow a brook's bends?** They go straight from marker to marker, even where a clause says "along" a brook, and the acres go by that line.
 - **Should just reopening a walk make it the latest?** Today only a move does. So if you look at a new parish, go Back and leave, the bare address opens the new one.
@@ -21,6 +20,7 @@ The first two can't be changed without changing published parishes.
 ## Playing
 
 - Tap or hold on the map to walk, or use the arrow keys or WASD. On another keyboard layout, the keys in WASD's places walk and do nothing else. Hedges and brooks don't stop you. The list under the charter gives what's in sight in words, and takes you there.
+- Each thing that's in sight of your last mark is in full colour, and any other is faded, wherever the dotted ring crosses its picture. You can still walk to a faded thing and beat it. The fields, ways and village are scenery, and simply turn hazy at the ring.
 - Look closely at things, since some are newer than they seem. **Beat** (B) the one that you think the clause means. You aren't told if you're right, and you can **take it back** (U).
 - **Ask the shepherd** (H) if you're stuck. He points out a wrong mark, or gives advice, and then leads the way. A marker that he helped with still counts, and the ending says that he did.
 - The last clause leads back to the start. If you give up first, your circuit is closed as it stands. **Walk it again** rubs out the finished walk.
@@ -55,7 +55,7 @@ The generator only proposes a route and its wording. A check then accepts or ref
 
 **A number always gives the same parish.** Links and saved walks depend on this. It's only tested, against fingerprints of all 9,999 parishes in making/gazetteer.tests. Those cover the land and the clauses, but not their wording. The gate makes them with native code, and `stet test --js site/src/making/gazetteer.tests` makes them with the page's JavaScript.
 
-**The page doesn't give the answer away.** It's proved that the list of what's in sight has every feature within 330 yards and no other, in an order that goes only by where they stand. That the page shows that list, and treats a right mark like a wrong one, is only tested.
+**The page doesn't give the answer away.** It's proved that the list of what's in sight has every feature within 330 yards and no other, in an order that goes only by where they stand. It's also proved that the rule for fading leaves in full colour just those features and her last mark. That the page shows that list, fades things by that rule, and treats a right mark like a wrong one, is only tested, on some parishes.
 
 These are proved of the walk too:
 - Any new mark is accepted until only the closing clause is left, and then only the start. So someone who follows the charter can always beat the next marker.

@@ -61,3 +61,4 @@
 /* The pale ground under a feature sets it apart from mere scenery. */
 .clearing { fill: #fdf6dc; fill-opacity: 0.55 }
 .field-name { font-size: 11.5px; font-weight: bold; font-variant: small-caps; letter-spacing: 0.4px }
+.faded { filter: url(#fading) }

@@ -4,7 +4,7 @@ import ../rules/charter { Charter }
 import ../rules/point { Point, sight }
 import ./paths { pairs, placed }
 
-// A haze lies over everything that's out of sight.
+// A haze lies over the ground that's out of sight.
 pub view SightRing(from: Point) {
   live half_turn = "a{sight} {sight} 0 1 0"
   live hole = "M{from.x - sight} {from.y}{@half_turn} {sight * 2} 0{@half_turn} {sight * -2} 0z"

@@ -61,10 +61,11 @@ pub view CloseView() {
 
 view Land() {
   <svg viewBox="0 0 {map_yards} {map_yards}">
-    <Landscape parish={game.current} year={today}/>
+    <Landscape parish={game.current} year={today} viewpoint={game.last_corner}>
+      <SightRing from={game.last_corner}/>
+    </Landscape>
   </svg>
   <svg class="overlay" viewBox="0 0 {map_yards} {map_yards}">
-    <SightRing from={game.last_corner}/>
     <polyline class="walked" points={pairs(game.corners)}/>
     <Pins places={game.corners}/>
   </svg>

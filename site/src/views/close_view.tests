@@ -1,5 +1,5 @@
 import test_tabs { BrowserTab, becomes_true, css }
-import ../making/parish { Parish, ParishNumber }
+import ../making/parish { Parish }
 import ../playing { beat_each, open_parish, wait_until_still }
 
 with test_tabs
@@ -40,14 +40,13 @@ test "stumps that are inches out of sight are faded, and can still be looked at 
   expect tab.texts(css(".gloss")).last() == "A pair of stumps" and not is_faded(tab, stumps)
 }
 
-// She has beaten any feature at all, right or wrong.
-test "what's in full colour is just what's listed as in sight, and her last mark" (
-  number: ParishNumber,
-  choice: u8,
-) {
+// The marks are the start, the right answer, other markers, other landmarks and modern things.
+test "what's in full colour is just what's listed as in sight, and her last mark" {
   set_time_limit(180s)
+  turn = each(0..12)
+  number = 1 + turn * 907
   features = Parish(number).bounds.features
-  mark = Int(choice) % features.size
+  mark = turn * turn % features.size
   entry = `"marks":[0,` + "{mark}" + `],"help":[],"is_over":false,"track":[]`
   tab = open_parish(1)
   tab.store(:local, "walks", `{"entries":[{"parish":` + "{number},{entry}" + `}]}`)

@@ -25,7 +25,7 @@ test "beating a mark moves on the clause, the line and the ring of sight" {
   expect tab.is_visible("Clause 2 of 13") and tab.is_visible("You beat this for clause 1.")
   expect tab.texts(css(".gloss")) == ["A pair of stumps", "An iron basket"]
   expect tab.attribute(css(".overlay .walked"), "points") == "914,460 1159,560"
-  expect ["cx", "cy", "r"].filter_map(it => tab.attribute(css(".overlay .sight"), it))
+  expect ["cx", "cy", "r"].filter_map(it => tab.attribute(css(".land .sight"), it))
     == ["1159", "560", "330"]
   expect not tab.is_visible("Beat this mark")
 }
@@ -58,7 +58,7 @@ test "nothing on the screen tells a right mark from a wrong one" {
 test "the haze begins at the edge of sight, and each pin stands on its mark" {
   tab = open_bramstow()
   beat_each(tab, answers[..1])
-  expect tab.attribute(css(".overlay .haze"), "d")
+  expect tab.attribute(css(".land .haze"), "d")
     == "M0 0H2040V2040H0zM829 560a330 330 0 1 0 660 0a330 330 0 1 0 -660 0z"
   expect tab.texts(css(".overlay [transform='translate(914 460)'] .pin")) == ["✠"]
   expect tab.texts(css(".overlay [transform='translate(1159 560)'] .pin")) == ["1"]
