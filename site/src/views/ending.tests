@@ -1,5 +1,5 @@
-import test_tabs { css }
-import ../playing { answers, beat_each, give_up, open_bramstow, visit }
+import test_tabs { BrowserTab, css }
+import ../playing { answers, beat_each, give_up, open_bramstow, open_parish, visit }
 
 with test_tabs
 
@@ -124,4 +124,31 @@ test "one press of Walk it again doesn't erase a finished walk" {
   tab.click("Keep this walk")
   tab.reload()
   expect tab.texts(css(".tally dd")).first() == "1 of 12"
+}
+
+fn trace_in(tab: BrowserTab, year: Int, place: Str) -> Text? {
+  tab.type("Turn back the years", "{year}")
+  tab.attribute(css(".feature[transform='translate({place})']"), "data-trace")
+}
+
+test "a beacon isn't a survey pillar before 1936, and the believable dates stay" {
+  set_time_limit(120s)
+  (start, first, third, sixth) = ("1489 596", "1427 802", "1108 1244", "548 1069")
+  tab = open_parish(7)
+  give_up(tab)
+  expect trace_in(tab, 1250, third) == "beacon" and trace_in(tab, 1935, third) == "beacon"
+  expect trace_in(tab, 1950, third) == "trig_pillar"
+  expect trace_in(tab, 1699, start) == "barrow" and trace_in(tab, 1950, start) == "pine_clump"
+  expect trace_in(tab, 1266, first) == "mill" and trace_in(tab, 1267, first) == "millstone"
+  expect trace_in(tab, 1749, sixth) == "ford" and trace_in(tab, 1750, sixth) == "road_bridge"
+}
+
+test "a pump and a gatepost wait for their centuries, and an inn of 1719 keeps its date" {
+  set_time_limit(120s)
+  (start, sixth, tenth) = ("1321 1206", "575 958", "1140 617")
+  tab = open_parish(15)
+  give_up(tab)
+  expect trace_in(tab, 1749, start) == "spring" and trace_in(tab, 1950, start) == "pump"
+  expect trace_in(tab, 1499, tenth) == "hoar_stone" and trace_in(tab, 1950, tenth) == "gatepost"
+  expect trace_in(tab, 1718, sixth) == "hollow_oak" and trace_in(tab, 1719, sixth) == "inn"
 }
