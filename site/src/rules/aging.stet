@@ -68,6 +68,22 @@ claim every kind: Kind {
   every fate: Fate { trace_left_by(kind, fate).was == kind }
 }
 
+// These traces would be unbelievable any sooner.
+pub table earliest_year(trace: Trace) -> Int? {
+  :road_bridge => 1300
+  :inn         => 1400
+  :gatepost    => 1500
+  :mill_house  => 1600
+  :pine_clump  => 1700
+  :pump        => 1750
+  :trig_pillar => 1936
+  else         => none
+}
+
+pub fn is_too_early(trace: Trace, year: Int) -> Bool {
+  earliest_year(trace) is some(earliest) and year < earliest
+}
+
 // Something that can be seen today, and the year since which it has looked as it does.
 pub data Feature { at: Point, trace: Trace, since: Int }
 

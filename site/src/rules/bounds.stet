@@ -1,5 +1,5 @@
 // A charter, together with the countryside that its land has become.
-import ./aging { Fate, Feature }
+import ./aging { Fate, Feature, earliest_year, is_too_early }
 import ./charter { Charter, singles_out }
 import ./reading { could_be_read_as }
 
@@ -14,6 +14,8 @@ pub type Bounds { pub readonly charter: Charter, pub readonly features: List<Fea
   claim every id in @charter.land.landmarks.size..@features.size {
     @features[id].recognized() is none
   }
+  // Nothing is dated before its earliest year.
+  claim every id in 0..@features.size { not is_too_early(@features[id].trace, @features[id].since) }
 
 // What happened to one landmark, and when.
 pub data History { fate: Fate, year: Int }
@@ -62,4 +64,13 @@ pub proof fn reads_only_one_way(bounds: Bounds, step: Int, id: Int) {
         seen.at,
         bounds.charter.land.ways,
       ))
+}
+
+// The harm to rule out is an anachronism on the map, whatever year she turns it back to.
+pub proof fn nothing_appears_early(bounds: Bounds, id: Int, year: Int) {
+  require 0 <= id < bounds.features.size
+  claim if bounds.features[id].in_year(year) is some(shown)
+      and earliest_year(shown) is some(first) {
+    year >= first
+  }
 }
