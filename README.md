@@ -11,9 +11,6 @@ It's a page of HTML and SVG, written in Stet. Stet's pages are experimental, and
 
 ## Open questions for the owner
 
-The first can't be changed without changing published parishes.
-
-- **Should traces have believable dates?** Each gets a year from 1100 to 1950 at random, so turning back the years shows a survey pillar before 1500 in most parishes.
 - **Should the true bounds follow a brook's bends?** They go straight from marker to marker, even where a clause says "along" a brook, and the acres go by that line.
 - **Should just reopening a walk make it the latest?** Today only a move does. So if you look at a new parish, go Back and leave, the bare address opens the new one.
 
@@ -53,7 +50,11 @@ The generator only proposes a route and its wording. A check then accepts or ref
 - The proof stops at the straight legs, so it doesn't cover the bends of a brook that a clause follows.
 - Only tested, on one parish: that the ending draws that loop and hers, and names the markers in order.
 
-**A number always gives the same parish.** Links and saved walks depend on this. It's only tested, against fingerprints of all 9,999 parishes in making/gazetteer.tests. Those cover the land and the clauses, but not their wording. The gate makes them with native code, and `stet test --js site/src/making/gazetteer.tests` makes them with the page's JavaScript.
+**Nothing appears before its earliest year.** That's 1300 for a stone bridge, 1400 for an inn, 1500 for an odd gatepost, 1600 for a tall house, 1700 for a clump of pines, 1750 for an iron pump and 1936 for a survey pillar. A date that's drawn too early moves to a year from then to 1950, and until its date the old landmark stands there.
+- Proved: in no year is a feature shown as a trace that's too early by the code's table, and no other date moves.
+- Only tested: that the table has those years, and that the moved dates are spread over their spans, on all 9,999 parishes. That the slider draws each year by this rule is tested on three.
+
+**A number always gives the same parish.** Links and saved walks depend on this. It's only tested, against fingerprints of all 9,999 parishes in making/gazetteer.tests. Those cover the land and the clauses, but not their wording. They're still the first published ones, taken with each date as it was drawn, and the moved dates have a fingerprint of their own. The gate makes them with native code, and `stet test --js site/src/making/gazetteer.tests` makes them with the page's JavaScript.
 
 **The page doesn't give the answer away.** It's proved that the list of what's in sight has every feature within 330 yards and no other, in an order that goes only by where they stand. It's also proved that the rule for fading leaves in full colour just those features and her last mark. That the page shows that list, fades things by that rule, and treats a right mark like a wrong one, is only tested, on some parishes.
 

@@ -1,8 +1,11 @@
 // Links and saved walks name a parish only by its number, and a mark only by its position among the
 // features. So a number has to give the same parish for good.
 //
-// If this test fails, links that people have sent now open somewhere else. Undo the change, or make
-// it only for new numbers. Rewording a title or a clue doesn't alter a fingerprint.
+// The owner has allowed one change, which moved the dates that were too early. So the fingerprints
+// take each date as it was drawn, and a second test checks what became of it.
+//
+// If either test fails, links that people have sent now open somewhere else. Undo the change, or
+// make it only for new numbers. Rewording a title or a clue doesn't alter a fingerprint.
 import fnv
 import ../rules/land { Course }
 import ../rules/point { Point }
@@ -31,6 +34,11 @@ fn Fingerprint.add_course(edit self, course: Course) {
   }
 }
 
+// The modern things have no history, and their dates never moved.
+fn date_first_published(parish: Parish, id: Int) -> Int {
+  parish.bounds.histories.get(id)?.year else parish.bounds.features[id].since
+}
+
 fn Fingerprint.add_countryside(edit self, parish: Parish) {
   @add_word(parish.name)
   @add_places([parish.terrain.village])
@@ -52,10 +60,10 @@ fn Fingerprint.add_countryside(edit self, parish: Parish) {
     @add_places(way.through)
   }
 
-  for feature in parish.bounds.features {
+  for id, feature in parish.bounds.features {
     @add_places([feature.at])
     @add_word(feature.trace.name)
-    @add(feature.since)
+    @add(date_first_published(parish, id))
   }
 }
 
@@ -98,4 +106,34 @@ test "every number gives the parish that it always has" {
   }
 
   expect next == parish_count + 1
+}
+
+// These are written out from the owner's table, and aren't taken from the code.
+const earliest_years = [
+  ("A stone bridge", 1300), ("An inn", 1400), ("An odd gatepost", 1500), ("A tall house", 1600),
+  ("A clump of pines", 1700), ("An iron pump", 1750), ("A survey pillar", 1936),
+]
+
+test "only the dates that were too early have moved, and they're spread over their spans" {
+  set_time_limit(300s)
+  var thirds = List.filled(earliest_years.size, [0; 3]), moved = Fingerprint {}
+  for number in 1..=parish_count {
+    parish = Parish(number)
+    for id, feature in parish.bounds.features {
+      first = date_first_published(parish, id)
+      if earliest_years.find_where(it => it.0 == feature.trace.title and first < it.1)
+          is some(row) {
+        earliest = earliest_years[row].1
+        expect earliest <= feature.since <= 1950
+        thirds[row][(feature.since - earliest) * 3 / (1951 - earliest)] += 1
+        moved.add(feature.since)
+      } else {
+        expect feature.since == first
+      }
+    }
+  }
+
+  // Each third of each span has over a quarter of its dates, and they're the same on every visit.
+  for counts in thirds { expect counts.all(count => count * 4 > counts.sum()) }
+  expect moved.value == 0x51ba78f3ee82576e
 }

@@ -1,6 +1,6 @@
 // Makes a whole parish from its number. The same number always gives the same parish.
 import random { Rng }
-import ../rules/aging { Fate }
+import ../rules/aging { Fate, first_change, last_change }
 import ../rules/bounds { Bounds, History }
 import ../rules/land { Kind, Land }
 import ./earthworks { lay_out }
@@ -45,7 +45,7 @@ fn survey(ground: Terrain, edit rng: Rng) -> Bounds? {
   var histories = List<History>()
   for id, landmark in settled.landmarks {
     fate = choose_fate(landmark.kind, settled.sites[id].setting, edit rng)
-    histories.push(History { fate, year: rng.between(1100, 1950) })
+    histories.push(History { fate, year: rng.between(first_change, last_change) })
   }
 
   Bounds.aged(charter, histories, settled.newcomers)

@@ -84,6 +84,23 @@ pub fn is_too_early(trace: Trace, year: Int) -> Bool {
   earliest_year(trace) is some(earliest) and year < earliest
 }
 
+// The old landmarks all changed within these years.
+pub const first_change = 1100
+pub const last_change = 1950
+
+pub type ChangeYear = Int where first_change <= it <= last_change
+
+// The years that are too early for a trace are spread evenly over those that aren't. Drawing
+// another at random would change the rest of a published parish.
+pub fn believable_year(trace: Trace, drawn: ChangeYear) -> ChangeYear {
+  claim not is_too_early(trace, result)
+  claim is_too_early(trace, drawn) or result == drawn
+
+  earliest = earliest_year(trace) else return drawn
+  if drawn >= earliest { return drawn }
+  earliest + (drawn - first_change) * (last_change + 1 - earliest) / (earliest - first_change)
+}
+
 // Something that can be seen today, and the year since which it has looked as it does.
 pub data Feature { at: Point, trace: Trace, since: Int }
 

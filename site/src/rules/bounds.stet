@@ -1,10 +1,17 @@
 // A charter, together with the countryside that its land has become.
-import ./aging { Fate, Feature, earliest_year, is_too_early }
+import ./aging {
+  ChangeYear, Fate, Feature, believable_year, earliest_year, is_too_early, trace_left_by,
+}
 import ./charter { Charter, singles_out }
 import ./reading { could_be_read_as }
 
 // The old landmarks keep their positions in `features`, and the modern things come after them.
-pub type Bounds { pub readonly charter: Charter, pub readonly features: List<Feature> }
+// `histories` has their years as they were drawn, which is how the parishes were first published.
+pub type Bounds {
+  pub readonly charter: Charter,
+  pub readonly features: List<Feature>,
+  pub readonly histories: List<History>,
+}
   claim @features.size >= @charter.land.landmarks.size
   // Every old landmark can still be recognized, in the place where it stood.
   claim every id in 0..@charter.land.landmarks.size {
@@ -18,20 +25,29 @@ pub type Bounds { pub readonly charter: Charter, pub readonly features: List<Fea
   claim every id in 0..@features.size { not is_too_early(@features[id].trace, @features[id].since) }
 
 // What happened to one landmark, and when.
-pub data History { fate: Fate, year: Int }
+pub data History { fate: Fate, year: ChangeYear }
 
 pub fn Bounds.aged(take charter: Charter, histories: [History], newcomers: [Feature]) -> Bounds {
   require histories.size == charter.land.landmarks.size
   require newcomers.all(newcomer => newcomer.trace.was is none)
   claim result.charter == charter
 
+  // A date moves only if it's too early, and never past 1950.
+  claim every id in 0..histories.size {
+    result.features[id].since <= 1950
+      and (result.features[id].since == histories[id].year
+        or is_too_early(result.features[id].trace, histories[id].year))
+  }
+
   var features = List<Feature>()
   for id, landmark in charter.land.landmarks {
-    features.push(Feature.left_by(landmark, histories[id].fate, histories[id].year))
+    history = histories[id]
+    since = believable_year(trace_left_by(landmark.kind, history.fate), history.year)
+    features.push(Feature.left_by(landmark, history.fate, since))
   }
 
   features.extend(newcomers)
-  Bounds { charter, features }
+  Bounds { charter, features, histories }
 }
 
 // Whether someone who has kept to the bounds so far could take this feature for the next marker.
