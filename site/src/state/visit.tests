@@ -213,3 +213,20 @@ test "when nothing more can be saved, she's told and can still walk on" {
   expect tab.has_text(css("[role=alert]"), "couldn't be saved")
   expect tab.texts(css(".progress")) == ["Clause 3 of 13"]
 }
+
+fn choose(tab: BrowserTab, parish: Int) {
+  tab.click("Parishes")
+  tab.type("Parish number", "{parish}")
+  tab.click("Go")
+}
+
+test "after Back, the bare address opens the walk that she went back to" {
+  set_time_limit(90s)
+  tab = open_bramstow()
+  beat_each(tab, answers[..1])
+  choose(tab, 3)
+  tab.back()
+  tab.visit("/")
+  expect tab.address() == "/?parish=2" and tab.is_visible("Clause 2 of 13")
+  expect tab.texts(css(".close-look h2")) == ["An iron basket"]
+}
