@@ -1,3 +1,4 @@
+import json
 import test_tabs { BrowserTab, css, open_blank_tab, open_tab, wait }
 import ../playing {
   answers, beat_each, give_up, open_bramstow, open_parish, wait_until_still, whereabouts,
@@ -229,4 +230,62 @@ test "after Back, the bare address opens the walk that she went back to" {
   tab.visit("/")
   expect tab.address() == "/?parish=2" and tab.is_visible("Clause 2 of 13")
   expect tab.texts(css(".close-look h2")) == ["An iron basket"]
+}
+
+fn diary_in(tab: BrowserTab) -> Diary {
+  json.try_decode<Diary>(tab.stored(:local, "walks") else "") else panic("it's a diary")
+}
+
+type Return = link | chooser | back | forward | reload | new_tab | chosen_again | shown_again
+
+// She leaves parish 2 for parish 3, in this tab or another, and then comes back.
+fn leave_and_return(tab: BrowserTab, way: Return) {
+  match way {
+    :link | :chooser | :back => choose(tab, 3)
+    :forward => tab.back()
+    else => _ = open_parish(3)
+  }
+
+  expect diary_in(tab).entries.last()?.parish == 3
+  match way {
+    :link => tab.visit("/?parish=2")
+    :chooser | :chosen_again => choose(tab, 2)
+    :back => tab.back()
+    :forward => tab.forward()
+    :reload => tab.reload()
+    :new_tab => _ = open_bramstow()
+    // This is all that a page hears when Back brings it out of the browser's cache.
+    :shown_again => tab.fire_event(css("html"), "pageshow")
+  }
+}
+
+test "however she comes back to a parish, it becomes her latest and no walk changes" {
+  set_time_limit(180s)
+  way = Return.all[each(0..Return.all.size)]
+  tab = open_parish(3)
+  tab.click("Ask the shepherd")
+  choose(tab, 2)
+  for move in [Move.be_led, :beat] { make(tab, move) }
+  (walks, shown) = (diary_in(tab).entries, walk_shown(tab))
+  expect walks.map(it => it.parish) == [3, 2]
+
+  leave_and_return(tab, way)
+  expect diary_in(tab).entries == walks
+  tab.visit("/")
+  expect tab.address() == "/?parish=2" and walk_shown(tab) == shown
+}
+
+test "setting off in one tab makes its parish the latest, and a tab that only wakes doesn't" {
+  set_time_limit(90s)
+  (one, other) = (open_bramstow(), open_bramstow())
+  one.click("Ask the shepherd")
+  other.hide()
+  _ = open_parish(3)
+  other.show()
+  expect diary_in(one).entries.last()?.parish == 3
+  one.key_down("down")
+  wait(1s)
+  one.close()
+  other.visit("/")
+  expect other.address() == "/?parish=2"
 }
