@@ -12,7 +12,6 @@ It's a page of HTML and SVG, written in Stet. Stet's pages are experimental, and
 ## Open questions for the owner
 
 - **Should the true bounds follow a brook's bends?** They go straight from marker to marker, even where a clause says "along" a brook, and the acres go by that line.
-- **Should just reopening a walk make it the latest?** Today only a move does. So if you look at a new parish, go Back and leave, the bare address opens the new one.
 
 ## Playing
 
@@ -22,7 +21,7 @@ It's a page of HTML and SVG, written in Stet. Stet's pages are experimental, and
 - **Ask the shepherd** (H) if you're stuck. He points out a wrong mark, or gives advice, and then leads the way. A marker that he helped with still counts, and the ending says that he did.
 - The last clause leads back to the start. If you give up first, your circuit is closed as it stands. **Walk it again** rubs out the finished walk.
 
-There are 9,999 parishes, each with 11 to 14 markers and an address such as `?parish=2` to send to a friend. The browser keeps your last twenty walks, and a parish that you've only opened isn't one of them. A first visit picks a parish at random. Two tabs in one parish share a walk, and steps are saved each time that you stop.
+There are 9,999 parishes, each with 11 to 14 markers and an address such as `?parish=2` to send to a friend. The browser keeps your last twenty walks, and a parish that you've only opened isn't one of them. A first visit picks a parish at random, and after that the bare address opens the one that you last opened or moved in, however you got there. Reopening a walk makes it your latest, and changes nothing in it. Two tabs in one parish share a walk, and steps are saved each time that you stop.
 
 ## The rules that it keeps
 
@@ -63,7 +62,7 @@ These are proved of the walk too:
 - Nothing is beaten twice, apart from the start when the circuit closes. Taking back removes just the last mark, and a finished walk's marks can't change.
 - The score is the number of markers that she beat in their turn. The mistake that the shepherd finds is her first.
 - Whatever marks were saved, a walk that's taken up again starts at the first marker and names only features that exist. That it's the very walk that was saved is only tested.
-- Saving a walk leaves those in other parishes alone, apart from the oldest when there are more than twenty. Just opening a parish drops none. Telling a walk from a parish that's only been opened is tested, and not proved.
+- Saving a walk leaves those in other parishes alone, apart from the oldest when there are more than twenty. Just opening a parish drops none. Reopening one puts its saved walk last in the diary, unchanged. That each way of coming back does so is only tested. Telling a walk from a parish that's only been opened is tested, and not proved.
 - No button or key gives up a walk, or starts it again, without asking. This one relies on Stet's experimental model of a page.
 
 The proofs are about calls that return, and don't rule out a panic. No claim says that the page passes these rules the right values.

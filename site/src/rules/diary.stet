@@ -23,7 +23,7 @@ fn Entry.is_begun(self) -> Bool {
     or @track.any(at => at != @track[0])
 }
 
-// There's at most one entry for each parish, and the newest is last.
+// There's at most one entry for each parish, and the one that she last opened or moved in is last.
 pub data Diary { entries: List<Entry> = [] }
 pub Diary is Json
 
@@ -53,6 +53,19 @@ pub fn Diary.keep(edit self, entry: Entry) {
   if entry.is_begun() and @entries.size > most_walks {
     @entries.remove_range(0, @entries.size - most_walks)
   }
+}
+
+// Makes a parish the latest. `shown` stands in only if nothing is saved there, since the tab that
+// shows it may be out of date.
+pub fn Diary.reopen(edit self, shown: Entry) {
+  claim @entries.last() == ((old self).entry_for(shown.parish) else shown)
+  claim @entries.last()?.parish == shown.parish
+
+  // The harm to rule out is that going back to one walk costs her another.
+  spec others = (old @entries).filter(it => it.parish != shown.parish and it.is_begun())
+  claim if others.size < 20 { every walk in others { @entries.has(walk) } }
+
+  @keep(@entry_for(shown.parish) else shown)
 }
 
 // Whether a walk starts at the first marker, has room for each clause, and names only real

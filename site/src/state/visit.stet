@@ -16,7 +16,10 @@ pub var number: ParishNumber? = none
 // another tab.
 var last_known: Entry? = none
 
-pub fn go_to(next: ParishNumber) { router.push("?parish={next}") }
+pub fn go_to(next: ParishNumber) {
+  if next == @number { make_latest() }
+  router.push("?parish={next}")
+}
 
 pub fn go_elsewhere() {
   go_to(((@number else 0) + Random.below(parish_count - 1)) % parish_count + 1)
@@ -30,9 +33,18 @@ task follow_address {
   if number_in_address() is some(asked) {
     resume(Parish(asked), @saved.value.entry_for(asked))
     @number = asked
+    make_latest()
   } else {
     latest = ParishNumber.of(@saved.value.entries.last()?.parish else 0)
     router.replace("?parish={latest else (Random.below(parish_count) + 1)}")
+  }
+}
+
+// Back may bring the whole page out of the browser's cache, and then the address doesn't change.
+task follow_return {
+  loop {
+    await Window.wait_for(["pageshow"])
+    make_latest()
   }
 }
 
@@ -48,21 +60,32 @@ fn resume(take place: Parish, entry: Entry?) {
   @last_known = entry
 }
 
-task save {
-  restart on @number, game.circuit, roaming.is_moving
-
-  entry = Entry {
-    parish: @number else return,
+fn entry_shown() -> Entry? {
+  Entry {
+    parish: try @number,
     marks: game.circuit.marks,
     help: game.circuit.help,
     is_over: game.circuit.is_over,
     track: roaming.player.track + [roaming.player.at()],
   }
+}
 
+task save {
+  restart on @number, game.circuit, roaming.is_moving
+
+  entry = entry_shown() else return
   @last_known = entry
 
   // Saving what another tab has just saved could overwrite its next move.
   if @saved.value.entry_for(entry.parish) != entry { @saved.change(it => it.keep(entry)) }
+  if roaming.is_moving { make_latest() }
+}
+
+// Has the bare address open this parish.
+fn make_latest() {
+  @saved.read_again()
+  entry = entry_shown() else return
+  if @saved.value.entries.last()?.parish != entry.parish { @saved.change(it => it.reopen(entry)) }
 }
 
 // If she has moved in this parish in another tab, the next save here mustn't undo that.

@@ -289,3 +289,14 @@ test "setting off in one tab makes its parish the latest, and a tab that only wa
   other.visit("/")
   expect other.address() == "/?parish=2"
 }
+
+test "a page that comes out of the browser's cache doesn't undo the moves that it missed" {
+  set_time_limit(90s)
+  (tab, other) = (open_bramstow(), open_elsewhere())
+  beat_each(other, answers[..1])
+  walks = diary_in(other).entries
+  choose(other, 3)
+  tab.store(:local, "walks", other.stored(:local, "walks"), is_heard: false)
+  tab.fire_event(css("html"), "pageshow")
+  expect diary_in(tab).entries == walks and tab.is_visible("Clause 2 of 13")
+}
