@@ -1,4 +1,4 @@
-import test_tabs { BrowserTab, css }
+import test_tabs { BrowserTab, css, open_blank_tab, role, wait }
 import ../playing { answers, beat_each, give_up, open_bramstow, open_parish, visit }
 
 with test_tabs
@@ -151,4 +151,39 @@ test "a pump and a gatepost wait for their centuries, and an inn of 1719 keeps i
   expect trace_in(tab, 1749, start) == "spring" and trace_in(tab, 1950, start) == "pump"
   expect trace_in(tab, 1499, tenth) == "hoar_stone" and trace_in(tab, 1950, tenth) == "gatepost"
   expect trace_in(tab, 1718, sixth) == "hollow_oak" and trace_in(tab, 1719, sixth) == "inn"
+}
+
+// She has beaten every marker of Bramstow, and is back beside the first.
+fn open_homecoming(width: Int, height: Int) -> BrowserTab {
+  tab = open_blank_tab()
+  tab.add_touch_screen()
+  tab.resize(width, height)
+  tab.store(:local, "welcomed", "true")
+  entry = `"parish":2,"marks":[0,1,2,3,4,5,6,7,8,9,10,11,12],"help":[],"is_over":false,"track":[]`
+  tab.store(:local, "walks", `{"entries":[{` + entry + `}]}`)
+  tab.visit("/?parish=2")
+  tab
+}
+
+// Stet drops a second tap that comes within half a second. But a slow phone takes longer than that
+// to draw the ending, and only then gets round to the tap.
+fn double_tap_slowly(tab: BrowserTab, x: F64, y: F64) {
+  tab.set_frame_rate(2)
+  for pause in [700ms, 0ms] {
+    tab.finger_down(css("html"), x, y)
+    tab.finger_up()
+    wait(pause)
+  }
+}
+
+test "a double tap on Close the circuit leaves her at the ending, and a later tap moves on" {
+  set_time_limit(120s)
+  tab = open_homecoming(390, 800)
+  button = tab.bounding_box("Close the circuit")
+  double_tap_slowly(tab, button.x + 100.0, button.y + 2.0)
+  expect tab.address() == "/?parish=2" and tab.is_visible("The bounds are truly beaten")
+  expect tab.count(role(:dialog)) == 0
+  wait(2s)
+  tab.tap("Walk another parish")
+  expect tab.address() != "/?parish=2" and tab.is_visible("Take back")
 }
