@@ -187,3 +187,19 @@ test "a double tap on Close the circuit leaves her at the ending, and a later ta
   tab.tap("Walk another parish")
   expect tab.address() != "/?parish=2" and tab.is_visible("Take back")
 }
+
+// The ending's controls may move, so this aims at them and not at the button that went before.
+test "nothing on the ending takes a tap until it has been on the screen for a moment" {
+  set_time_limit(180s)
+  (width, height) = each((390, 800), (1280, 800))
+  tab = open_homecoming(width, height)
+  tab.set_frame_rate(2)
+  tab.tap("Close the circuit")
+  wait(700ms)
+  (before, map) = (tab.screen(), tab.bounding_box(css(".true-bounds")))
+  for control in tab.bounding_boxes(css("main button, main input")) {
+    tab.finger_down(css("html"), control.x + control.width / 2.0, control.y + control.height / 2.0)
+    tab.finger_up()
+    expect tab.screen() == before and tab.bounding_box(css(".true-bounds")) == map
+  }
+}
