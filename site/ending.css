@@ -25,6 +25,8 @@
   .stage.survey { max-height: calc(100vw + 4.2rem) }
 }
 
+.tap-shield { position: fixed; inset: var(--masthead) 0 0; z-index: 2 }
+
 .track { fill: none; stroke: #4a3618; stroke-linecap: round; stroke-linejoin: round; opacity: 0.7 }
 .true-bounds { fill: none; stroke: #d2402a; stroke-opacity: 0.5; stroke-width: 24; stroke-linejoin: round }
 

@@ -11,6 +11,7 @@ import ./survey_map { SurveyMap }
 pub view Ending() {
   live tally = reckon(game.circuit, game.current.bounds)
 
+  <TapShield/>
   <SurveyMap/>
   <aside class="sheet">
     <h2>{verdict(@tally)}</h2>
@@ -28,6 +29,22 @@ pub view Ending() {
       for step in 0..@tally.sought { <Answer step={step}/> }
     </ol>
   </aside>
+}
+
+// Takes the rest of a double tap that brought up this screen. Stet's own guard counts from the
+// first tap, and a slow phone spends all that time drawing. So this counts from when the screen is
+// seen.
+view TapShield() {
+  var is_up = true
+
+  task lower {
+    // The second frame begins only once the first has been painted.
+    for _ in 0..2 { _ = await Window.next_frame() }
+    await sleep(500ms)
+    @is_up = false
+  }
+
+  if @is_up { <div class="tap-shield"></div> }
 }
 
 fn start_again() {

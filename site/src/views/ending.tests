@@ -165,22 +165,26 @@ fn open_homecoming(width: Int, height: Int) -> BrowserTab {
   tab
 }
 
-// Stet drops a second tap that comes within half a second. But a slow phone takes longer than that
-// to draw the ending, and only then gets round to the tap.
-fn double_tap_slowly(tab: BrowserTab, x: F64, y: F64) {
+// Taps whatever is at a point of the window.
+fn tap_at(tab: BrowserTab, x: F64, y: F64) {
+  tab.finger_down(css("html"), x, y)
+  tab.finger_up()
+}
+
+// Stet drops a second tap that comes within half a second, but a slow phone spends longer than that
+// on the ending's first frames. A step waits for those, so this returns just after it's drawn.
+fn close_slowly(tab: BrowserTab) {
   tab.set_frame_rate(2)
-  for pause in [700ms, 0ms] {
-    tab.finger_down(css("html"), x, y)
-    tab.finger_up()
-    wait(pause)
-  }
+  tab.tap("Close the circuit")
+  tab.set_frame_rate(60)
 }
 
 test "a double tap on Close the circuit leaves her at the ending, and a later tap moves on" {
   set_time_limit(120s)
   tab = open_homecoming(390, 800)
   button = tab.bounding_box("Close the circuit")
-  double_tap_slowly(tab, button.x + 100.0, button.y + 2.0)
+  close_slowly(tab)
+  tap_at(tab, button.x + 100.0, button.y + 2.0)
   expect tab.address() == "/?parish=2" and tab.is_visible("The bounds are truly beaten")
   expect tab.count(role(:dialog)) == 0
   wait(2s)
@@ -193,13 +197,10 @@ test "nothing on the ending takes a tap until it has been on the screen for a mo
   set_time_limit(180s)
   (width, height) = each((390, 800), (1280, 800))
   tab = open_homecoming(width, height)
-  tab.set_frame_rate(2)
-  tab.tap("Close the circuit")
-  wait(700ms)
+  close_slowly(tab)
   (before, map) = (tab.screen(), tab.bounding_box(css(".true-bounds")))
   for control in tab.bounding_boxes(css("main button, main input")) {
-    tab.finger_down(css("html"), control.x + control.width / 2.0, control.y + control.height / 2.0)
-    tab.finger_up()
+    tap_at(tab, control.x + control.width / 2.0, control.y + control.height / 2.0)
     expect tab.screen() == before and tab.bounding_box(css(".true-bounds")) == map
   }
 }
