@@ -1,4 +1,4 @@
-import test_tabs { css }
+import test_tabs { css, wait }
 import ../playing { answers, beat_each, open_bramstow, open_parish }
 
 with test_tabs
@@ -43,4 +43,15 @@ test "what stands where two brooks meet is on both" {
   tab = open_parish(31)
   tab.click(css(".look-around summary"))
   expect tab.is_visible("A fence in the stream on Wimborne and on Cornbrook, 174 yards north")
+}
+
+test "opening the list under a long charter brings it into view" {
+  set_time_limit(90s)
+  tab = open_parish(599)
+  tab.click(css(".look-around summary"))
+  wait(1s)
+  expect tab.is_visible("A boggy hollow, 257 yards north")
+  for entry in tab.bounding_boxes(css(".look-around li")) {
+    expect 0.0 <= entry.y and entry.y + entry.height <= 800.0
+  }
 }
