@@ -5,7 +5,7 @@ import ../state/game
 import ../state/roaming
 
 pub view LookAround() {
-  <details class="look-around">
+  <details id="look-around" class="look-around" on.toggle={Window.scroll_into_view("look-around")}>
     <summary>"In sight of your last mark"</summary>
     <ul>
       for id in seen_from(game.last_corner, game.current.bounds.features) {
