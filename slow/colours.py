@@ -12,6 +12,7 @@ import zlib
 
 WELCOMED = 'tab.click("Take up the wand")'
 ENDING = f'{WELCOMED}; tab.click("Give up and see the bounds"); tab.click("Give up")'
+WET = ".vignette:has(.brook, .water)"
 
 
 def read_png(path):
@@ -74,5 +75,8 @@ def water_is_blue(where, selector, parish, steps):
 
 results = [
     water_is_blue("at the old ford and mill", ".answers .vignette:first-child:has(.brook)", 2, ENDING),
+    # Parish 6 has a marker of each wet kind: a ford, a mill, a weir, a mere and a spring.
+    water_is_blue("in every picture at the ending", WET, 6, ENDING),
+    water_is_blue("in How to play", f".welcome {WET}", 6, f'{WELCOMED}; tab.click("How to play")'),
 ]
 sys.exit(0 if all(results) else 1)
