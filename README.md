@@ -7,6 +7,7 @@ It's a page of HTML and SVG, written in Stet. Stet's pages are experimental, and
     stet run --watch    # serves it on this computer, and needs Node 22.15 or later
     stet test
     stet prove
+    slow/colours.py     # needs Python, and the gate doesn't run it
     stet release        # writes the site to site/dist
 
 ## Open questions for the owner
@@ -67,7 +68,7 @@ These are proved of the walk too:
 
 The proofs are about calls that return, and don't rule out a panic. No claim says that the page passes these rules the right values.
 
-The acres, walking, the browser's storage, what the shepherd says and does, and everything that the page shows are only tested. Acres are measured in plots of five yards square, and rounded. On generated walks they're within an acre of a second way of measuring. Nothing checks the colours.
+The acres, walking, the browser's storage, what the shepherd says and does, and everything that the page shows are only tested. Acres are measured in plots of five yards square, and rounded. On generated walks they're within an acre of a second way of measuring. slow/colours.py checks in screenshots that water is blue, and nothing checks the other colours.
 
 ## The code
 

@@ -122,8 +122,12 @@
 
 .vignette { width: 100%; border-radius: 22%; background: #dde3b2 }
 
-/* The first of a pair shows how the thing used to look. */
-.vignette:has(+ .vignette) { background: #d3cbb6; filter: sepia(0.75) }
+/* The first of a pair shows how the thing used to look. Its water stays blue, or it looks like a road. */
+.vignette:has(+ .vignette) {
+  background: #ffe9bc;
+
+  .picture > :not(.water, .ripple) { filter: sepia(0.75) }
+}
 
 @media (max-width: 560px) {
   .slip { padding-inline: 0.7rem }
