@@ -32,3 +32,23 @@ test "on a phone, no button covers the hollow oak's name" {
   oak = tab.bounding_boxes(css(".true-name"))[6]
   expect not tab.bounding_boxes(css("button")).any(button => button.overlaps(oak))
 }
+
+// These are a phone, a small one, one on its side, a tablet and a narrow desktop.
+test "on any screen, every marker's label is readable, in view and clear of all else" {
+  set_time_limit(180s)
+  (width, height) = each((390, 800), (320, 568), (844, 390), (768, 1024), (1080, 800))
+  tab = open_ending(each(2, 6, 599), width, height)
+  expect_readable_names(tab)
+  (frame, names) = (tab.bounding_box(css(".survey-frame")), tab.bounding_boxes(css(".true-name")))
+  for number, name in names {
+    expect frame.x <= name.x and name.x + name.width <= frame.x + frame.width
+    expect frame.y <= name.y and name.y + name.height <= frame.y + frame.height
+    expect not names[..number].any(other => other.overlaps(name))
+  }
+
+  // A button that's off the map can't hide a name in any parish, at any zoom.
+  others = [frame] + tab.bounding_boxes(css(".key li, .centuries"))
+  for button in tab.bounding_boxes(css(".survey button")) {
+    expect not others.any(other => other.overlaps(button))
+  }
+}
