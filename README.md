@@ -22,6 +22,8 @@ It's a page of HTML and SVG, written in Stet. Stet's pages are experimental, and
 - **Ask the shepherd** (H) if you're stuck. He points out a wrong mark, or gives advice, and then leads the way. A marker that he helped with still counts, and the ending says that he did.
 - The last clause leads back to the start. If you give up first, your circuit is closed as it stands. **Walk it again** rubs out the finished walk. The ending takes no taps or clicks for half a second after it's drawn, so that a double tap can't skip it.
 
+On a phone the last map shows each marker's number, which goes with the list below it, and adds the names when you zoom in.
+
 There are 9,999 parishes, each with 11 to 14 markers and an address such as `?parish=2` to send to a friend. The browser keeps your last twenty walks, and a parish that you've only opened isn't one of them. A first visit picks a parish at random, and after that the bare address opens the one that you last opened or moved in, however you got there. Reopening a walk makes it your latest, and changes nothing in it. Two tabs in one parish share a walk, and steps are saved each time that you stop.
 
 ## The rules that it keeps

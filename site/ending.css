@@ -14,15 +14,19 @@
     align-items: center;
     justify-content: center;
     gap: 0.3rem 2rem;
-    padding: 0.55rem 1rem;
+    padding: 5px 1rem;
     border-block: 1px solid #a8935f;
     background: var(--vellum);
     font-size: 0.9rem;
   }
+
+  /* The zoom buttons go in a gap at the start of the footer, where they can't hide a marker. */
+  .zoomable-buttons { inset: calc(100% + 6px) auto auto 1rem }
+  footer::before { content: ""; width: 104px; height: 32px; margin-right: -1.4rem }
 }
 
 @media (max-width: 899px) {
-  .stage.survey { max-height: calc(100vw + 4.2rem) }
+  .stage.survey { max-height: calc(100vw + 4.7rem) }
 }
 
 .tap-shield { position: fixed; inset: var(--masthead) 0 0; z-index: 2 }
@@ -33,13 +37,23 @@
 .true-name {
   fill: #86200f;
   stroke: var(--vellum);
-  stroke-width: 7;
+  stroke-width: 0.27em;
   stroke-linejoin: round;
   paint-order: stroke;
   font-size: 26px;
   font-style: italic;
   font-weight: bold;
   text-anchor: middle;
+}
+
+/* On a phone a label keeps its size on the screen, which is a share of the map's 2040 yards. */
+@media (max-width: 560px), (max-height: 480px) {
+  .true-name { font-size: max(26px, 2040px / var(--labels-across, 26) / var(--zoom)); translate: 0 calc(0.7em - 18px) }
+  .distant .true-name tspan { display: none }
+}
+
+@media (max-width: 350px), (max-height: 480px) {
+  .true-name { --labels-across: 20 }
 }
 
 @media (prefers-reduced-motion: no-preference) {
@@ -51,7 +65,11 @@
 
 .key {
   display: flex;
-  gap: 0.8rem;
+  flex: 9 1 9rem;
+  flex-wrap: wrap;
+  justify-content: center;
+  max-width: max-content;
+  gap: 0 0.8rem;
   margin: 0;
   padding: 0;
   font-size: 0.85rem;

@@ -39,8 +39,9 @@ pub view TrueNames(of: Charter) {
     marker = of.land.landmarks[id]
     (first, second) = marker.kind.words.cut(' ')
     <text class="true-name" x={marker.at.x} y={marker.at.y + 54}>
-      "{pin_label(number)} {first} "
-      if second is some(word) { <tspan x={marker.at.x} dy="24">{word}</tspan> }
+      {pin_label(number)}
+      <tspan>" {first} "</tspan>
+      if second is some(word) { <tspan x={marker.at.x} dy="0.92em">{word}</tspan> }
     </text>
   }
 }

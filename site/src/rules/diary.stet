@@ -63,7 +63,9 @@ pub fn Diary.reopen(edit self, shown: Entry) {
 
   // The harm to rule out is that going back to one walk costs her another.
   spec others = (old @entries).filter(it => it.parish != shown.parish and it.is_begun())
-  claim if others.size < 20 { every walk in others { @entries.has(walk) } }
+  claim if others.size < 20 {
+    every walk in others { @entries.has(walk) }
+  }
 
   @keep(@entry_for(shown.parish) else shown)
 }

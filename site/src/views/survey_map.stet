@@ -11,6 +11,7 @@ import ../state/game
 import ../state/roaming
 
 const margin = 330
+const scale_for_names = 2.5  // Below this, a phone has room for only the markers' numbers.
 
 pub view SurveyMap() {
   var year = today
@@ -31,7 +32,9 @@ pub view SurveyMap() {
             <polygon class="walked" pathLength="1" points={pairs(game.corners)}/>
           </Landscape>
           <Pins places={game.corners}/>
-          <TrueNames of={game.current.bounds.charter}/>
+          <g class.distant={@zoom.scale < scale_for_names} style.--zoom={@zoom.scale}>
+            <TrueNames of={game.current.bounds.charter}/>
+          </g>
         </svg>
       </Zoomable>
     </div>

@@ -14,11 +14,11 @@ fn open_ending(parish: Int, width: Int, height: Int) -> BrowserTab {
   tab
 }
 
-// A line of type is a little taller than its size, so 13 pixels means type of about 11.
+// In type of 11.5 pixels, one line is 13 high, and a second adds 10.5.
 fn expect_readable_names(tab: BrowserTab) {
   names = tab.bounding_boxes(css(".true-name"))
   lines = tab.texts(css(".true-name")).map(it => max(it.words().list().size - 1, 1))
-  for number, name in names { expect name.height >= 13.0 * F64(lines[number]) }
+  for number, name in names { expect name.height >= 13.0 + 10.5 * F64(lines[number] - 1) }
 }
 
 test "on a phone, each of Bramstow's markers can be read" {
@@ -31,6 +31,16 @@ test "on a phone, no button covers the hollow oak's name" {
   tab = open_ending(2, 390, 800)
   oak = tab.bounding_boxes(css(".true-name"))[6]
   expect not tab.bounding_boxes(css("button")).any(button => button.overlaps(oak))
+}
+
+test "a phone shows the markers' numbers, and their names too once she zooms in" {
+  set_time_limit(90s)
+  tab = open_ending(2, 390, 800)
+  expect tab.texts(css(".true-name")).join(" ") == "✠ 1 2 3 4 5 6 7 8 9 10 11 12"
+  tab.tap("Zoom in")
+  wait(1s)
+  expect tab.texts(css(".true-name"))[6] == "6 hollow oak"
+  expect_readable_names(tab)
 }
 
 // These are a phone, a small one, one on its side, a tablet and a narrow desktop.
