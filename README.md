@@ -10,10 +10,6 @@ It's a page of HTML and SVG, written in Stet. Stet's pages are experimental, and
     slow/colours.py     # needs Python, and the gate doesn't run it
     stet release        # writes the site to site/dist
 
-## Open questions for the owner
-
-- **Should the true bounds follow a brook's bends?** They go straight from marker to marker, even where a clause says "along" a brook, and the acres go by that line.
-
 ## Playing
 
 - Tap or hold on the map to walk, or use the arrow keys or WASD. On another keyboard layout, the keys in WASD's places walk and do nothing else. Hedges and brooks don't stop you. The list under the charter gives what's in sight in words, and takes you there.
@@ -25,6 +21,12 @@ It's a page of HTML and SVG, written in Stet. Stet's pages are experimental, and
 On a phone the last map shows each marker's number, which goes with the list below it, and adds the names when you zoom in.
 
 There are 9,999 parishes, each with 11 to 14 markers and an address such as `?parish=2` to send to a friend. The browser keeps your last twenty walks, and a parish that you've only opened isn't one of them. A first visit picks a parish at random, and after that the bare address opens the one that you last opened or moved in, however you got there. Reopening a walk makes it your latest, and changes nothing in it. Two tabs in one parish share a walk, and steps are saved each time that you stop.
+
+## Limits
+
+- The true bounds and the acres go straight from marker to marker, even where a clause follows a brook's bends.
+- A reload in mid-stride loses the steps since you last stopped.
+- B, U and H need a Latin keyboard layout. Their buttons work on any.
 
 ## The rules that it keeps
 
@@ -50,7 +52,7 @@ The generator only proposes a route and its wording. A check then accepts or ref
 **3. The markers come in order, and form one closed loop that never crosses itself.**
 - Proved: each clause leads to the next marker and the last to the first, and no marker comes twice. No two of the straight legs between them share a point, except the corner where one ends and the next begins.
 - The proof stops at the straight legs, so it doesn't cover the bends of a brook that a clause follows.
-- Only tested, on one parish: that the ending draws that loop and hers, and names the markers in order.
+- Only tested, on one parish: that the ending draws that loop and hers, and names the markers in order. That the labels are large enough and uncovered is tested on three parishes and five sizes of screen.
 
 **Nothing appears before its earliest year.** That's 1300 for a stone bridge, 1400 for an inn, 1500 for an odd gatepost, 1600 for a tall house, 1700 for a clump of pines, 1750 for an iron pump and 1936 for a survey pillar. A date that's drawn too early moves to a year from then to 1950, and until its date the old landmark stands there.
 - Proved: in no year is a feature shown as a trace that's too early by the code's table, and no other date moves.
@@ -70,7 +72,7 @@ These are proved of the walk too:
 
 The proofs are about calls that return, and don't rule out a panic. No claim says that the page passes these rules the right values.
 
-The acres, walking, the browser's storage, what the shepherd says and does, and everything that the page shows are only tested. Acres are measured in plots of five yards square, and rounded. On generated walks they're within an acre of a second way of measuring. slow/colours.py checks in screenshots that water is blue, and nothing checks the other colours.
+The acres, walking, the browser's storage, the guard against a double tap, what the shepherd says and does, and everything that the page shows are only tested. Acres are measured in plots of five yards square, and rounded. On generated walks they're within an acre of a second way of measuring. slow/colours.py checks in screenshots that water is blue, and nothing checks the other colours.
 
 ## The code
 
