@@ -55,7 +55,7 @@ The generator only proposes a route and its wording. A check then accepts or ref
 - Only tested, on one parish: that the ending draws that loop and hers, and names the markers in order. That the labels are large enough and uncovered is tested on three parishes and five sizes of screen.
 
 **Nothing appears before its earliest year.** That's 1300 for a stone bridge, 1400 for an inn, 1500 for an odd gatepost, 1600 for a tall house, 1700 for a clump of pines, 1750 for an iron pump and 1936 for a survey pillar. A date that's drawn too early moves to a year from then to 1950, and until its date the old landmark stands there.
-- Proved: in no year is a feature shown as a trace that's too early by the code's table, and no other date moves.
+- Proved: in no year is a feature shown as a trace that's too early by the code's table, and an old landmark's date moves only if it was too early.
 - Only tested: that the table has those years, and that the moved dates are spread over their spans, on all 9,999 parishes. That the slider draws each year by this rule is tested on three.
 
 **A number always gives the same parish.** Links and saved walks depend on this. It's only tested, against fingerprints of all 9,999 parishes in making/gazetteer.tests. Those cover the land and the clauses, but not their wording. They're still the first published ones, taken with each date as it was drawn, and the moved dates have a fingerprint of their own. The gate makes them with native code, and `stet test --js site/src/making/gazetteer.tests` makes them with the page's JavaScript.

@@ -36,7 +36,7 @@ pub fn Bounds.aged(take charter: Charter, histories: [History], newcomers: [Feat
   claim every id in 0..histories.size {
     result.features[id].since <= 1950
       and (result.features[id].since == histories[id].year
-        or is_too_early(result.features[id].trace, histories[id].year))
+        or histories[id].year < (earliest_year(result.features[id].trace) else 0))
   }
 
   var features = List<Feature>()

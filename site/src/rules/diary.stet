@@ -60,6 +60,9 @@ pub fn Diary.keep(edit self, entry: Entry) {
 pub fn Diary.reopen(edit self, shown: Entry) {
   claim @entries.last() == ((old self).entry_for(shown.parish) else shown)
   claim @entries.last()?.parish == shown.parish
+  claim if (old @entries).any(it => it.parish == shown.parish) {
+    (old @entries).has(@entries[@entries.size - 1])
+  }
 
   // The harm to rule out is that going back to one walk costs her another.
   spec others = (old @entries).filter(it => it.parish != shown.parish and it.is_begun())
