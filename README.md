@@ -72,7 +72,7 @@ These are proved of the walk too:
 
 The proofs are about calls that return, and don't rule out a panic. No claim says that the page passes these rules the right values.
 
-The acres, walking, the browser's storage, the guard against a double tap, what the shepherd says and does, and everything that the page shows are only tested. Acres are measured in plots of five yards square, and rounded. On generated walks they're within an acre of a second way of measuring. slow/colours.py checks in screenshots that water is blue, and nothing checks the other colours.
+The acres, walking, the browser's storage, the guard against a double tap, what the shepherd says and does, and everything that the page shows are only tested. Acres are measured in plots of five yards square, and rounded. On generated walks they're within an acre of a second way of measuring. slow/colours.py checks in screenshots that water is blue and that one faded bridge is pale all over, and nothing checks the other colours.
 
 ## The code
 

@@ -73,7 +73,18 @@ def water_is_blue(where, selector, parish, steps):
     return check(f"water is blue {where}", [is_blue_in_part(it) for it in pixels_of(selector, parish, steps)])
 
 
+def only_the_nearer_bridge_is_inked():
+    bridges = ".feature:is([transform='translate(1718 866)'], [transform='translate(1728 1025)'])"
+    steps = (
+        f'{WELCOMED}; tab.click(css(".look-around summary")); '
+        'tab.click(css(".look-around button", showing: "A footbridge")); wait(3s)'
+    )
+    near, far = (sum(max(pixel) < 110 for pixel in it) for it in pixels_of(bridges, 689, steps))
+    return check("the bridge in sight has dark ink, and the other has none", [near > 100, far == 0])
+
+
 results = [
+    only_the_nearer_bridge_is_inked(),
     water_is_blue("at the old ford and mill", ".answers .vignette:first-child:has(.brook)", 2, ENDING),
     # Parish 6 has a marker of each wet kind: a ford, a mill, a weir, a mere and a spring.
     water_is_blue("in every picture at the ending", WET, 6, ENDING),
