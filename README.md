@@ -18,9 +18,23 @@ It's a page of HTML and SVG, written in Stet. Stet's pages are experimental, and
 - **Ask the shepherd** (H) if you're stuck. He points out a wrong mark, or gives advice, and then leads the way. A marker that he helped with still counts, and the ending says that he did.
 - The last clause leads back to the start. If you give up first, your circuit is closed as it stands. **Walk it again** rubs out the finished walk. The ending takes no taps or clicks for half a second after it's drawn, so that a double tap can't skip it.
 
+The sketch map lies in a bottom corner, and is fitted to where you've been and the ring round your last mark. It shows your steps, your marks, the church, and a dot for each thing in the list. Tap it to fold it away. It stays folded until you open it or reload.
+
 On a phone the last map shows each marker's number, which goes with the list below it, and adds the names when you zoom in.
 
-There are 9,999 parishes, each with 11 to 14 markers and an address such as `?parish=2` to send to a friend. The browser keeps your last twenty walks, and a parish that you've only opened isn't one of them. A first visit picks a parish at random, and after that the bare address opens the one that you last opened or moved in, however you got there. Reopening a walk makes it your latest, and changes nothing in it. Two tabs in one parish share a walk, and steps are saved each time that you stop.
+There are 9,999 parishes, each with 11 to 14 markers and an address such as `?parish=2` to send to a friend. The browser keeps your last twenty walks, and a parish that you've only opened isn't one of them. A first visit picks a parish at random, and after that the bare address opens the one that you last opened or moved in, however you got there. Reopening a walk makes it your latest, and changes nothing in it. Two tabs in the same copy of one parish share a walk, and steps are saved each time that you stop.
+
+### The worn copy
+
+Each charter has a **fair copy** and a harder **worn copy**, at an address such as `?parish=2&copy=worn`. Any other value of `copy`, or none, means the fair one. The land and the true bounds are the same.
+
+- A **hole** takes a marker's name and any way, and leaves any heading: "Thence south-east to [words lost]." It could mean any old landmark, beaten or not, that's in sight of the previous marker and on that heading. Modern things never count.
+- Going from the first clause, one gets a hole just when it isn't the closing clause, the one before has no hole, the hole could mean two or more landmarks, and the next clause fits something from the true marker and nothing from the others. For this, the closing clause means any landmark of its kind, with its heading and its way. A worn copy with no holes says "The mice have spared this one."
+- At an empty hole the banner shows the next clause too. Beat a guess, look round and take it back, which costs nothing and never fills the hole. Any help from the shepherd with that clause, even a faulted mark, fills it in for the rest of that walk.
+- The ending says which copy you walked. If it has holes, it counts those whose marker you found with no help on that clause, and gives each one's whole clause. A fair ending offers **Try a worn charter**, in another parish.
+- **Parishes** offers both copies for Go and Pick one for me, starting at the one that's open. Copy a link and Walk another parish keep the copy that's open.
+- A parish's two copies are separate walks, and both count among the twenty. Walks that were saved before there were two are fair ones. An address that names no parish reopens the latest walk in its own copy, or a fair one on a first visit.
+- How to play explains holes, and that part of it is shown the first time that you open a worn copy.
 
 ## Limits
 
