@@ -1,5 +1,6 @@
 // What a clause means, in plain geometry. None of this runs. The code that judges a clause is
 // proved to agree with it, so it mustn't call that code or share a helper with it.
+import ./charter { Charter }
 import ./clause { Clause }
 import ./heading { Heading }
 import ./land { Course, Kind, Land, Landmark, Way }
@@ -32,6 +33,40 @@ pub spec fn means_only(clause: Clause, land: Land, from: Point, target: Int) -> 
   0 <= target < land.landmarks.size and every id in 0..land.landmarks.size {
     could_be_read_as(clause, from, land.landmarks[id].kind, land.landmarks[id].at, land.ways)
       == (id == target)
+  }
+}
+
+// Whether someone at `from` could take a hole to mean an old landmark at `place`.
+pub spec fn hole_could_mean(heading: Heading?, from: Point, place: Point) -> Bool {
+  can_see(from, place) and match heading {
+    some(point) => lies_toward(point, from, place)
+    none => true
+  }
+}
+
+// Whether a hole in this clause could mean two landmarks or more, and the next clause leads on from
+// the true one alone.
+pub spec fn deserves_a_hole(charter: Charter, step: Int) -> Bool {
+  (land, truth) = (charter.land, charter.markers[step + 1])
+  (heading, from) = (charter.clauses[step].heading, charter.corners[step])
+  has_a_choice = any one in 0..land.landmarks.size {
+    any other in 0..land.landmarks.size {
+      one != other
+        and hole_could_mean(heading, from, land.landmarks[one].at)
+        and hole_could_mean(heading, from, land.landmarks[other].at)
+    }
+  }
+
+  has_a_choice and every id in 0..land.landmarks.size {
+    if hole_could_mean(heading, from, land.landmarks[id].at) {
+      leads_on(charter.clauses[step + 1], land, land.landmarks[id].at) == (id == truth)
+    }
+  }
+}
+
+spec fn leads_on(clause: Clause, land: Land, from: Point) -> Bool {
+  any landmark in land.landmarks {
+    could_be_read_as(clause, from, landmark.kind, landmark.at, land.ways)
   }
 }
 

@@ -1,0 +1,51 @@
+// Where the mice have been at a charter. They leave a hole only where the next clause settles it.
+import ./charter { Charter }
+import ./clause { Clause, is_in_sight }
+import ./heading { Heading }
+import ./point { Point }
+import ./reading { deserves_a_hole, hole_could_mean }
+
+// Which copy of a charter it is. `copy` is one of Stet's own words.
+pub type Edition = fair | worn
+
+// The steps whose clauses have holes, in order.
+pub fn holes_in(charter: Charter, edition: Edition) -> List<Int> {
+  claim every step in result { 0 <= step < charter.clauses.size - 1 }
+  claim every index in 1..result.size { result[index - 1] < result[index] }
+  claim every step in 0..charter.clauses.size - 1 {
+    result.has(step)
+      == (edition == :worn and not result.has(step - 1) and deserves_a_hole(charter, step))
+  }
+
+  var holes = List<Int>()
+  if edition == :fair { return holes }
+  for step in 0..charter.clauses.size - 1 {
+    if not holes.has(step - 1) and can_be_worked_out(charter, step) { holes.push(step) }
+  }
+
+  holes
+}
+
+// Whether a hole here would leave a choice, and the next clause would rule out every wrong guess.
+// That clause always fits something from the true marker, or it wouldn't be in a charter.
+fn can_be_worked_out(charter: Charter, step: Int) -> Bool {
+  require 0 <= step < charter.clauses.size - 1
+  claim result == deserves_a_hole(charter, step)
+
+  (land, next) = (charter.land, charter.clauses[step + 1])
+  var has_rival = false
+  for id, guess in land.landmarks {
+    if id == charter.target(step) { continue }
+    if not could_fill(charter.clauses[step], charter.corners[step], guess.at) { continue }
+    if land.landmarks.any(onward => next.fits(guess.at, onward, land.ways)) { return false }
+    has_rival = true
+  }
+
+  has_rival
+}
+
+fn could_fill(clause: Clause, from: Point, place: Point) -> Bool {
+  claim result == hole_could_mean(clause.heading, from, place)
+
+  is_in_sight(from, place) and (clause.heading?.could_mean(Heading.between(from, place)) else true)
+}
