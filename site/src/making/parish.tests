@@ -1,7 +1,9 @@
 import ../rules/aging { Feature }
 import ../rules/description { describe }
+import ../rules/holes { holes_in }
 import ../rules/land { Way }
 import ../rules/point { Point }
+import ../rules/wording { wording_of }
 
 const compass = [
   "north", "north-east", "east", "south-east", "south", "south-west", "west", "north-west",
@@ -11,7 +13,8 @@ const compass = [
 fn could_be_meant(sentence: Str, from: Point, feature: Feature, ways: [Way]) -> Bool {
   kind = feature.trace.was else return false
   (east, north) = (F64(feature.at.x - from.x), F64(from.y - feature.at.y))
-  if not sentence.contains("to the {kind.words}") or not (0.0 < east.hypot(north) <= 330.0) {
+  if not (0.0 < east.hypot(north) <= 330.0) { return false }
+  if not sentence.contains("to the {kind.words}") and not sentence.contains("to [words lost]") {
     return false
   }
 
@@ -47,6 +50,37 @@ fn follow_the_words(parish: Parish) {
 test "every parish can be made, and its written words lead once round its bounds" {
   set_time_limit(300s)
   for number in 1..=parish_count { follow_the_words(Parish(number)) }
+}
+
+// Tries every guess at every hole, and gives all the routes that last to the end of the charter.
+fn routes_through_worn_copy(parish: Parish) -> List<List<Point>> {
+  (charter, features) = (parish.bounds.charter, parish.bounds.features)
+  holes = holes_in(charter, :worn)
+  var routes: List<List<Point>> = [[charter.corners[0]]]
+  for step in 0..charter.clauses.size {
+    sentence = match wording_of(charter, holes, step, :unaided) {
+      :whole(words) => words
+      :holed(before) => "{before}[words lost]."
+      :filled(_, _) => panic("nobody has helped")
+    }
+
+    routes = routes.flat_map(
+      route => features
+        .filter(feature => could_be_meant(sentence, route[step], feature, charter.land.ways))
+        .map(feature => route + [feature.at])
+    )
+  }
+
+  routes
+}
+
+test "in every parish, the worn copy's written words leave only the true circuit" {
+  set_time_limit(300s)
+  for number in 1..=parish_count {
+    parish = Parish(number)
+    corners = parish.bounds.charter.corners
+    expect routes_through_worn_copy(parish) == [corners + [corners[0]]]
+  }
 }
 
 test "a parish's features suit their places and their dates" (number: ParishNumber) {

@@ -89,6 +89,8 @@ pub fn Charter.opening(self) -> Text { "First at the {@land.landmarks[@markers[0
 pub fn Charter.sentence(self, step: Int) -> Text {
   words = @clauses[step].words()
   if step == @clauses.size - 1 { return "And so {words}, where it began." }
-  link = ["Then", "From there", "Thence", "And on"][step % 4]
-  "{link} {words}."
+  "{link_before(step)} {words}."
 }
+
+// How any clause but the closing one begins.
+pub fn link_before(step: Int) -> Text { ["Then", "From there", "Thence", "And on"][step % 4] }

@@ -1,9 +1,10 @@
 // Where the mice have been at a charter. They leave a hole only where the next clause settles it.
+import ./bounds { Bounds }
 import ./charter { Charter }
 import ./clause { Clause, is_in_sight }
 import ./heading { Heading }
 import ./point { Point }
-import ./reading { deserves_a_hole, hole_could_mean }
+import ./reading { could_go, deserves_a_hole, hole_could_mean }
 
 // Which copy of a charter it is. `copy` is one of Stet's own words.
 pub type Edition = fair | worn
@@ -48,4 +49,22 @@ fn could_fill(clause: Clause, from: Point, place: Point) -> Bool {
   claim result == hole_could_mean(clause.heading, from, place)
 
   is_in_sight(from, place) and (clause.heading?.could_mean(Heading.between(from, place)) else true)
+}
+
+// The harm to rule out is a worn copy that has no answer, or two. Of all the circuits from the
+// first marker, by anything that stands today, the true one fits it and no other does.
+pub proof fn only_the_true_circuit_fits(bounds: Bounds, circuit: [Int]) {
+  require circuit.size == bounds.charter.markers.size and circuit[0] == bounds.charter.markers[0]
+  require every id in circuit { 0 <= id < bounds.features.size }
+
+  spec holes = holes_in(bounds.charter, :worn)
+  claim (circuit == bounds.charter.markers) == every step in 0..circuit.size {
+    could_go(
+      bounds.charter.clauses[step],
+      holes.has(step),
+      bounds.features[circuit[step]].at,
+      bounds.features[circuit[(step + 1) % circuit.size]],
+      bounds.charter.land.ways,
+    )
+  }
 }

@@ -1,5 +1,6 @@
 // What a clause means, in plain geometry. None of this runs. The code that judges a clause is
 // proved to agree with it, so it mustn't call that code or share a helper with it.
+import ./aging { Feature }
 import ./charter { Charter }
 import ./clause { Clause }
 import ./heading { Heading }
@@ -41,6 +42,15 @@ pub spec fn hole_could_mean(heading: Heading?, from: Point, place: Point) -> Boo
   can_see(from, place) and match heading {
     some(point) => lies_toward(point, from, place)
     none => true
+  }
+}
+
+// Whether a clause, with a hole or without, could lead from a place to something that stands today.
+pub spec fn could_go(clause: Clause, has_hole: Bool, from: Point, to: Feature, ways: [Way]) -> Bool {
+  to.trace.was is some(kind) and if has_hole {
+    hole_could_mean(clause.heading, from, to.at)
+  } else {
+    could_be_read_as(clause, from, kind, to.at, ways)
   }
 }
 
