@@ -31,7 +31,7 @@ fn close_help() {
 
 // On a phone, the buttons that change the screen are below the map.
 task show_new_screen {
-  restart on visit.number, game.circuit.is_over
+  restart on visit.number, game.edition, game.circuit.is_over
 
   Window.focus("stage")
   Window.scroll("html", 0, 0)
@@ -49,7 +49,7 @@ view Page() {
       </button>
     </header>
     if visit.number is some(number) {
-      <main key={number}>
+      <main key={(number, game.edition)}>
         if game.circuit.is_over { <Ending/> } else { <Walking/> }
       </main>
     }

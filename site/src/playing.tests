@@ -4,8 +4,12 @@ import ./rules/point { Point }
 
 pub fn open_bramstow() -> BrowserTab { open_parish(2) }
 
-pub fn open_parish(number: Int) -> BrowserTab {
-  tab = open_tab("/?parish={number}")
+pub fn open_parish(number: Int) -> BrowserTab { open_at("/?parish={number}") }
+
+pub fn open_worn(number: Int) -> BrowserTab { open_at("/?parish={number}&copy=worn") }
+
+fn open_at(address: Str) -> BrowserTab {
+  tab = open_tab(address)
   if tab.is_visible("Take up the wand") { tab.click("Take up the wand") }
   tab.set_frame_rate(10)
   tab

@@ -1,21 +1,24 @@
 // The walks that are kept between visits.
 import json { Json }
 import ./bounds { Bounds }
+import ./holes { Edition }
 import ./point { Point }
 import ./walk { Help, Walk }
 
 const most_walks = 20
 
-// `track` ends where she's standing.
+// `track` ends where she's standing. Walks that were saved before there were worn copies have no
+// `edition`.
 pub data Entry {
   parish: Int,
+  edition: Edition = :fair,
   marks: List<Int>,
   help: List<Help>,
   is_over: Bool,
   track: List<Point>,
 }
 
-// Whether she has done anything in this parish, besides opening it.
+// Whether she has done anything in this copy, besides opening it.
 fn Entry.is_begun(self) -> Bool {
   @marks.size > 1
     or @is_over
@@ -23,54 +26,74 @@ fn Entry.is_begun(self) -> Bool {
     or @track.any(at => at != @track[0])
 }
 
-// There's at most one entry for each parish, and the one that she last opened or moved in is last.
+pub fn Entry.is_for(self, parish: Int, edition: Edition) -> Bool {
+  claim result == (@parish == parish and @edition == edition)
+
+  (@parish, @edition) == (parish, edition)
+}
+
+// There's at most one entry for each copy of each parish, and the one that she last opened or moved
+// in is last.
 pub data Diary { entries: List<Entry> = [] }
 pub Diary is Json
 
-pub fn Diary.entry_for(self, parish: Int) -> Entry? {
-  @entries.last_where(it => it.parish == parish)
+pub fn Diary.entry_for(self, parish: Int, edition: Edition) -> Entry? {
+  claim if result is some(found) { found.parish == parish and found.edition == edition }
+
+  @entries.last_where(it => it.is_for(parish, edition))
 }
 
-// A parish that she has only opened is noted until the next entry comes, and isn't one of the
+// A copy that she has only opened is noted until the next entry comes, and isn't one of the
 // twenty walks.
 pub fn Diary.keep(edit self, entry: Entry) {
   claim @entries.last() == entry
-  claim @entries.count(it => it.parish == entry.parish) == 1
+  claim @entries.count(it => it.is_for(entry.parish, entry.edition)) == 1
   claim if entry.is_begun() { @entries.size <= 20 }
 
-  // The walks in other parishes stay as they were, apart from the oldest when there's no room.
-  spec walks = (old @entries).filter(it => it.parish != entry.parish and it.is_begun())
+  // The other walks stay as they were, apart from the oldest when there's no room.
+  spec walks =
+    (old @entries).filter(it => not it.is_for(entry.parish, entry.edition) and it.is_begun())
   spec dropped = if entry.is_begun() { max(walks.size - 19, 0) } else { 0 }
   claim @entries == walks[dropped..] + [entry]
 
-  // The harm to rule out is losing a walk in another parish while there's room for it.
+  // The harm to rule out is losing another walk while there's room for it.
   claim if walks.size < 20 or not entry.is_begun() {
     every walk in walks { @entries.has(walk) }
   }
 
-  @entries.retain(it => it.parish != entry.parish and it.is_begun())
+  // Nor may walking one copy rub out or rewrite a walk of the other.
+  claim every walk in old @entries {
+    if walk.edition != entry.edition and walk.is_begun() and old @entries.size < 20 {
+      @entries.has(walk)
+    }
+  }
+
+  claim every walk in @entries { walk.edition == entry.edition or (old @entries).has(walk) }
+
+  @entries.retain(it => not it.is_for(entry.parish, entry.edition) and it.is_begun())
   @entries.push(entry)
   if entry.is_begun() and @entries.size > most_walks {
     @entries.remove_range(0, @entries.size - most_walks)
   }
 }
 
-// Makes a parish the latest. `shown` stands in only if nothing is saved there, since the tab that
+// Makes a walk the latest. `shown` stands in only if nothing is saved there, since the tab that
 // shows it may be out of date.
 pub fn Diary.reopen(edit self, shown: Entry) {
-  claim @entries.last() == ((old self).entry_for(shown.parish) else shown)
-  claim @entries.last()?.parish == shown.parish
-  claim if (old @entries).any(it => it.parish == shown.parish) {
+  claim @entries.last() == ((old self).entry_for(shown.parish, shown.edition) else shown)
+  claim @entries.last()?.parish == shown.parish and @entries.last()?.edition == shown.edition
+  claim if (old @entries).any(it => it.is_for(shown.parish, shown.edition)) {
     (old @entries).has(@entries[@entries.size - 1])
   }
 
   // The harm to rule out is that going back to one walk costs her another.
-  spec others = (old @entries).filter(it => it.parish != shown.parish and it.is_begun())
+  spec others =
+    (old @entries).filter(it => not it.is_for(shown.parish, shown.edition) and it.is_begun())
   claim if others.size < 20 {
     every walk in others { @entries.has(walk) }
   }
 
-  @keep(@entry_for(shown.parish) else shown)
+  @keep(@entry_for(shown.parish, shown.edition) else shown)
 }
 
 // Whether a walk starts at the first marker, has room for each clause, and names only real

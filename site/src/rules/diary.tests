@@ -1,3 +1,4 @@
+import json
 import ./bounds { square_bounds }
 
 type FeatureId = Int where 0 <= it <= 5
@@ -31,7 +32,9 @@ test "the diary keeps the twenty parishes that were walked last" {
     kept.keep(Entry { parish, marks: [0, 1], help: [], is_over: false, track: [] })
   }
 
-  expect kept.entries.size == 20 and kept.entry_for(2) is none and kept.entry_for(1) is not none
+  expect kept.entries.size == 20
+    and kept.entry_for(2, :fair) is none
+    and kept.entry_for(1, :fair) is not none
 
   // Of those that she goes on to open, only the last is noted.
   walks = copy kept.entries
@@ -40,6 +43,29 @@ test "the diary keeps the twenty parishes that were walked last" {
     kept.keep(opened)
     expect kept.entries == walks + [opened]
   }
+}
+
+test "a parish's two copies are separate walks, and both count among the twenty" {
+  var kept = Diary {}
+  fair = Entry { parish: 1, marks: [0, 1], help: [], is_over: false, track: [] }
+  worn = Entry { ..fair, edition: :worn, marks: [0, 2] }
+  for parish in 1..=10 {
+    kept.keep(Entry { ..fair, parish })
+    kept.keep(Entry { ..worn, parish })
+  }
+
+  expect kept.entry_for(1, :fair) == fair and kept.entry_for(1, :worn) == worn
+  kept.reopen(Entry { ..fair, marks: [0] })
+  expect kept.entries.last() == fair and kept.entries.size == 20
+  kept.keep(Entry { ..fair, parish: 11 })
+  expect kept.entry_for(1, :fair) == fair and kept.entry_for(1, :worn) is none
+}
+
+test "a walk that was saved before there were worn copies is a fair one" {
+  kept = json.decode<Diary>(
+    `{"entries":[{"parish":2,"marks":[0,1],"help":[],"is_over":false,"track":[]}]}`
+  )
+  expect kept.entry_for(2, :fair)?.marks == [0, 1] and kept.entry_for(2, :worn) is none
 }
 
 test "a mark, a question, a step or giving up begins a walk" {

@@ -1,19 +1,22 @@
-// The parish that's being walked, and the player's circuit of it.
+// The parish that's being walked, the copy of its charter that's open, and the player's circuit of it.
 import ../making/parish { Parish }
 import ../rules/aging { Feature }
 import ../rules/diary { fresh_walk }
+import ../rules/holes { Edition }
 import ../rules/reckoning { corners_walked }
 import ../rules/walk { Help, Walk }
 
 pub var current = Parish(1)  // This stands in until the address has been read.
+pub var edition = Edition.fair
 pub var circuit = fresh_walk(@current.bounds)
 
 // Where her marks are, in the order that she beat them.
 pub live corners = corners_walked(@circuit, @current.bounds)
 pub live last_corner = @corners[@corners.size - 1]
 
-pub fn begin(take place: Parish, take walked: Walk) {
+pub fn begin(take place: Parish, opened: Edition, take walked: Walk) {
   @current = place
+  @edition = opened
   @circuit = walked
 }
 

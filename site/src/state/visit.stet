@@ -1,8 +1,9 @@
-// Opens the parish that the address names, and saves each walk as it goes.
+// Opens the parish and the copy that the address names, and saves each walk as it goes.
 import router
 import storage
 import ../making/parish { Parish, ParishNumber, parish_count }
 import ../rules/diary { Diary, Entry, fresh_walk }
+import ../rules/holes { Edition }
 import ./game
 import ./roaming
 import ./shepherd
@@ -12,31 +13,34 @@ live saved = storage.slot("walks", Diary {}, on.outside_change: catch_up())
 // This is none only until the address has been read.
 pub var number: ParishNumber? = none
 
-// This parish's entry as this tab last read or saved it, which tells her moves here from those in
+// This walk's entry as this tab last read or saved it, which tells her moves here from those in
 // another tab.
 var last_known: Entry? = none
 
-pub fn go_to(next: ParishNumber) {
-  if next == @number { make_latest() }
-  router.push("?parish={next}")
+pub fn go_to(next: ParishNumber, edition: Edition) {
+  if next == @number and edition == game.edition { make_latest() }
+  router.push(address_of(next, edition))
 }
 
-pub fn go_elsewhere() {
-  go_to(((@number else 0) + Random.below(parish_count - 1)) % parish_count + 1)
+pub fn go_elsewhere(edition: Edition) {
+  go_to(((@number else 0) + Random.below(parish_count - 1)) % parish_count + 1, edition)
 }
 
-pub fn start_again() { resume(game.current, none) }
+pub fn start_again() { resume(game.current, game.edition, none) }
 
 task follow_address {
-  restart on router.query("parish")
+  restart on router.query("parish"), edition_in_address()
 
   if number_in_address() is some(asked) {
-    resume(Parish(asked), @saved.value.entry_for(asked))
+    edition = edition_in_address()
+    resume(Parish(asked), edition, @saved.value.entry_for(asked, edition))
     @number = asked
     make_latest()
+  } else if @saved.value.entries.last() is some(latest)
+      and ParishNumber.of(latest.parish) is some(parish) {
+    router.replace(address_of(parish, latest.edition))
   } else {
-    latest = ParishNumber.of(@saved.value.entries.last()?.parish else 0)
-    router.replace("?parish={latest else (Random.below(parish_count) + 1)}")
+    router.replace(address_of(Random.below(parish_count) + 1, :fair))
   }
 }
 
@@ -52,9 +56,20 @@ fn number_in_address() -> ParishNumber? {
   ParishNumber.of(try (try router.query("parish")).to_int())
 }
 
-fn resume(take place: Parish, entry: Entry?) {
+fn edition_in_address() -> Edition {
+  if router.query("copy") == "worn" { :worn } else { :fair }
+}
+
+fn address_of(parish: ParishNumber, edition: Edition) -> Href {
+  match edition {
+    :fair => "?parish={parish}"
+    :worn => "?parish={parish}&copy=worn"
+  }
+}
+
+fn resume(take place: Parish, edition: Edition, entry: Entry?) {
   walked = entry?.replay(place.bounds) else fresh_walk(place.bounds)
-  game.begin(place, walked)
+  game.begin(place, edition, walked)
   roaming.begin(entry?.track else [])
   shepherd.forget()
   @last_known = entry
@@ -63,6 +78,7 @@ fn resume(take place: Parish, entry: Entry?) {
 fn entry_shown() -> Entry? {
   Entry {
     parish: try @number,
+    edition: game.edition,
     marks: game.circuit.marks,
     help: game.circuit.help,
     is_over: game.circuit.is_over,
@@ -71,25 +87,29 @@ fn entry_shown() -> Entry? {
 }
 
 task save {
-  restart on @number, game.circuit, roaming.is_moving
+  restart on @number, game.edition, game.circuit, roaming.is_moving
 
   entry = entry_shown() else return
   @last_known = entry
 
   // Saving what another tab has just saved could overwrite its next move.
-  if @saved.value.entry_for(entry.parish) != entry { @saved.change(it => it.keep(entry)) }
+  if @saved.value.entry_for(entry.parish, entry.edition) != entry {
+    @saved.change(it => it.keep(entry))
+  }
+
   if roaming.is_moving { make_latest() }
 }
 
-// Has the bare address open this parish.
+// Has the bare address open this walk.
 fn make_latest() {
   @saved.read_again()
   entry = entry_shown() else return
-  if @saved.value.entries.last()?.parish != entry.parish { @saved.change(it => it.reopen(entry)) }
+  is_latest = @saved.value.entries.last()?.is_for(entry.parish, entry.edition) else false
+  if not is_latest { @saved.change(it => it.reopen(entry)) }
 }
 
-// If she has moved in this parish in another tab, the next save here mustn't undo that.
+// If she has moved in this walk in another tab, the next save here mustn't undo that.
 fn catch_up() {
-  entry = @saved.value.entry_for(@number else return) else return
-  if entry != @last_known { resume(game.current, entry) }
+  entry = @saved.value.entry_for(@number else return, game.edition) else return
+  if entry != @last_known { resume(game.current, game.edition, entry) }
 }

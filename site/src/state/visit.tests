@@ -1,7 +1,7 @@
 import json
 import test_tabs { BrowserTab, css, open_blank_tab, open_tab, wait }
 import ../playing {
-  answers, beat_each, give_up, open_bramstow, open_parish, wait_until_still, whereabouts,
+  answers, beat_each, give_up, open_bramstow, open_parish, open_worn, wait_until_still, whereabouts,
 }
 import ../rules/point { Point }
 
@@ -299,4 +299,74 @@ test "a page that comes out of the browser's cache doesn't undo the moves that i
   tab.store(:local, "walks", other.stored(:local, "walks"), is_heard: false)
   tab.fire_event(css("html"), "pageshow")
   expect diary_in(tab).entries == walks and tab.is_visible("Clause 2 of 13")
+}
+
+test "a walk from before there were worn copies is a fair one, and the worn walk leaves it alone" {
+  set_time_limit(180s)
+  tab = open_worn(3)
+  entry = `"parish":2,"marks":[0,1],"help":[],"is_over":false,"track":[{"x":1119,"y":572}]`
+  tab.store(:local, "walks", `{"entries":[{` + entry + `}]}`)
+  tab.visit("/?parish=2&copy=worn")
+  expect tab.is_visible("Clause 1 of 13")
+  beat_each(tab, answers[..2])
+  tab.visit("/")
+  expect tab.address() == "/?parish=2&copy=worn" and tab.is_visible("Clause 3 of 13")
+  for address in ["/?parish=2", "/?parish=2&copy=torn"] {
+    tab.visit(address)
+    expect tab.is_visible("Clause 2 of 13")
+  }
+
+  tab.visit("/?parish=2&copy=worn")
+  give_up(tab)
+  tab.click("Walk it again")
+  tab.click("Start again")
+  expect tab.is_visible("Clause 1 of 13")
+  tab.visit("/?parish=2")
+  expect tab.is_visible("Clause 2 of 13") and whereabouts(tab) == Point { x: 1119, y: 572 }
+}
+
+test "two tabs share a walk only in the same copy" {
+  set_time_limit(120s)
+  (fair, worn, also_worn) = (open_bramstow(), open_worn(2), open_worn(2))
+  fair.key_down("down")
+  beat_each(worn, answers[..1])
+  fair.key_up("down")
+  fair.click("Ask the shepherd")
+  walks = [walk_shown(fair), walk_shown(worn)]
+  expect walk_shown(also_worn) == walks[1]
+  expect fair.is_visible("Clause 1 of 13") and fair.is_visible("Have him lead")
+  expect worn.is_visible("Clause 2 of 13") and worn.is_visible("Ask the shepherd")
+  fair.reload()
+  worn.reload()
+  expect [walk_shown(fair), walk_shown(worn)] == walks
+}
+
+test "the bare address opens the copy that she last opened, though both have walks" {
+  set_time_limit(120s)
+  tab = open_worn(2)
+  tab.click("Ask the shepherd")
+  tab.visit("/?parish=2")
+  tab.click("Ask the shepherd")
+  for address in ["/?parish=2&copy=worn", "/?parish=2"] {
+    tab.visit(address)
+    tab.visit("/")
+    expect tab.address() == address
+  }
+}
+
+test "a first visit gets a fair copy, unless its address names a parish" {
+  tab = open_tab(each("/", "/?copy=worn"))
+  expect tab.address().strip_prefix("/?parish=")?.to_int() is not none
+}
+
+test "the link that's copied, and the next parish, keep the worn copy" {
+  set_time_limit(90s)
+  tab = open_worn(2)
+  tab.click("Parishes")
+  tab.click("Copy a link")
+  expect (tab.copied() else "").ends_with("/?parish=2&copy=worn")
+  tab.click("Stay here")
+  give_up(tab)
+  tab.click("Walk another parish")
+  expect tab.address().ends_with("&copy=worn") and tab.address() != "/?parish=2&copy=worn"
 }

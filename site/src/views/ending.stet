@@ -22,7 +22,7 @@ pub view Ending() {
       <div><dt>"acres taken from neighbours"</dt><dd>"{@tally.acres_taken}"</dd></div>
     </dl>
     <div class="row onward">
-      <button class="primary" on.click={visit.go_elsewhere()}>"Walk another parish"</button>
+      <button class="primary" on.click={visit.go_elsewhere(game.edition)}>"Walk another parish"</button>
       <button on.click={await start_again()}>"Walk it again"</button>
     </div>
     <ol class="clauses answers">

@@ -11,7 +11,7 @@ pub view ParishChooser(on.close) {
   var wanted: ParishNumber? = none
 
   fn go() {
-    visit.go_to(@wanted else return)
+    visit.go_to(@wanted else return, game.edition)
     on.close()
   }
 
@@ -37,7 +37,7 @@ pub view ParishChooser(on.close) {
           class="primary"
           autofocus
           on.click={
-            visit.go_elsewhere()
+            visit.go_elsewhere(game.edition)
             on.close()
           }
         >
