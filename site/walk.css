@@ -101,6 +101,7 @@
 
   .clause { font-size: 1.3rem; font-style: italic; line-height: 1.25 }
   .clause::first-letter { color: var(--rubric); font-size: 1.3em; font-weight: bold }
+  .next-clause { margin-top: 0.15rem; color: var(--faded-ink); font-style: italic; line-height: 1.25 }
   .advice { margin-top: 0.3rem; color: #35652a; font-size: 0.95rem; line-height: 1.3 }
   .row { --gap: 0 }
   .progress { color: var(--faded-ink); font-size: 0.85rem }

@@ -2,13 +2,15 @@
 import ../making/parish { Parish }
 import ../rules/aging { Feature }
 import ../rules/diary { fresh_walk }
-import ../rules/holes { Edition }
+import ../rules/holes { Edition, holes_in }
 import ../rules/reckoning { corners_walked }
 import ../rules/walk { Help, Walk }
 
 pub var current = Parish(1)  // This stands in until the address has been read.
 pub var edition = Edition.fair
 pub var circuit = fresh_walk(@current.bounds)
+
+pub live holes = holes_in(@current.bounds.charter, @edition)
 
 // Where her marks are, in the order that she beat them.
 pub live corners = corners_walked(@circuit, @current.bounds)

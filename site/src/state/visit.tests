@@ -313,7 +313,7 @@ test "a walk from before there were worn copies is a fair one, and the worn walk
   expect tab.address() == "/?parish=2&copy=worn" and tab.is_visible("Clause 3 of 13")
   for address in ["/?parish=2", "/?parish=2&copy=torn"] {
     tab.visit(address)
-    expect tab.is_visible("Clause 2 of 13")
+    expect tab.is_visible("Clause 2 of 13") and tab.count(css(".hole")) == 0
   }
 
   tab.visit("/?parish=2&copy=worn")

@@ -9,6 +9,7 @@ import ../state/game
 import ../state/roaming
 import ../state/shepherd
 import ./charter_sheet { CharterSheet }
+import ./clause_words { ClauseWords }
 import ./close_view { CloseView }
 import ./look_around { LookAround }
 import ./sketch_map { SketchMap }
@@ -58,9 +59,13 @@ fn give_up() {
 
 view CurrentClause() {
   live step = game.circuit.step()
+  live is_at_hole = game.holes.has(@step) and not shepherd.has_advised
 
   <div class="slip banner">
-    <p class="clause" role="status">{game.current.bounds.charter.sentence(@step)}</p>
+    <div role="status">
+      <p class="clause"><ClauseWords step={@step}/></p>
+      if @is_at_hole { <p class="next-clause"><ClauseWords step={@step + 1}/></p> }
+    </div>
     <div aria-live="polite">
       if shepherd.words is some(said) { <p class="advice">"“{said}”"</p> }
     </div>

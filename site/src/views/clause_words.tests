@@ -1,0 +1,99 @@
+import test_tabs { BrowserTab, css }
+import ../playing { answers, beat_each, give_up, open_bramstow, open_worn }
+
+with test_tabs
+
+fn clauses(tab: BrowserTab) -> List<Text> { tab.texts(css(".clauses .words")) }
+
+fn empty_holes(tab: BrowserTab) -> List<Int> {
+  lines = clauses(tab)
+  List.filled_by(lines.size, number => number).filter(it => lines[it].contains("[words lost]"))
+}
+
+fn banner(tab: BrowserTab) -> List<Text> { tab.texts(css(".banner [role=status] p")) }
+
+fn in_sight(tab: BrowserTab) -> List<Text> { tab.texts(css(".look-around li")) }
+
+test "a worn copy has holes, and is otherwise the fair one" {
+  set_time_limit(90s)
+  (worn, fair) = (clauses(open_worn(2)), clauses(open_bramstow()))
+  var expected = copy fair
+  expected[1] = "Then east to [words lost]."
+  expected[3] = "Thence south-east to [words lost]."
+  expected[6] = "From there south-west to [words lost]."
+  expected[8] = "And on to [words lost]."
+  expected[11] = "Thence north-east to [words lost]."
+  expect worn == expected and fair[3].contains("on the ditch")
+}
+
+test "she tries a guess at a hole by the next clause, and beating a mark doesn't fill it" {
+  set_time_limit(120s)
+  tab = open_worn(2)
+  at_hole: List<Text> = ["Then east to [words lost].", "From there south-east to the great willow."]
+  expect banner(tab) == at_hole
+  beat_each(tab, ["Some stone steps, 149"])
+  expect not in_sight(tab).is_empty()
+  expect not in_sight(tab)
+    .any(it => ["trailing", "pollard", "Withy"].any(word => it.contains(word)))
+  tab.click("Take back")
+  expect banner(tab) == at_hole
+  beat_each(tab, answers[..1])
+  expect in_sight(tab).has("A split pollard, 278 yards south-east")
+  expect banner(tab) == at_hole[1..] and empty_holes(tab) == [1, 3, 6, 8, 11]
+}
+
+test "a faulted mark fills its hole for the rest of that walk, and no other hole" {
+  set_time_limit(120s)
+  tab = open_worn(2)
+  beat_each(tab, ["Some stone steps, 149"])
+  tab.click("Ask the shepherd")
+  expect tab.has_text(css(".advice"), "You went wrong at clause 1.")
+  expect clauses(tab)[1] == "Then east to the beacon."
+  expect tab.texts(css(".later-hand")) == ["to the beacon."]
+  tab.click("Take back")
+  tab.reload()
+  expect banner(tab) == ["Then east to the beacon."] and clauses(tab)[1] == banner(tab)[0]
+  expect empty_holes(tab) == [3, 6, 8, 11]
+
+  give_up(tab)
+  tab.click("Walk it again")
+  tab.click("Start again")
+  expect empty_holes(tab) == [1, 3, 6, 8, 11]
+}
+
+test "advice fills just the hole that it's about, in the copy where it was given" {
+  set_time_limit(120s)
+  open_bramstow().click("Ask the shepherd")
+  tab = open_worn(2)
+  beat_each(tab, answers[..1])
+  tab.click("Ask the shepherd")
+  expect empty_holes(tab) == [1, 3, 6, 8, 11]
+  beat_each(tab, answers[1..2])
+  tab.click("Ask the shepherd")
+  expect banner(tab) == ["Thence south-east to the sheepfold on the ditch."]
+  expect empty_holes(tab) == [1, 6, 8, 11]
+}
+
+test "the mice are said to have spared only a worn copy that has no holes" {
+  set_time_limit(90s)
+  spared = "The mice have spared this one."
+  tab = open_worn(each(904, 6599, 7177, 7857))
+  expect tab.is_visible(spared) and tab.count(css(".hole")) == 0
+  for address in ["/?parish=904", "/?parish=7&copy=worn"] {
+    tab.visit(address)
+    expect not tab.is_visible(spared)
+  }
+}
+
+test "every hole is the same size, and is read aloud without its brackets" {
+  set_time_limit(90s)
+  tab = open_worn(2)
+  holes = tab.bounding_boxes(css(".clauses .hole"))
+  expect holes.size == 5
+  for hole in holes {
+    expect (hole.width - holes[0].width).abs() < 0.1 and hole.height == holes[0].height
+  }
+
+  expect tab.texts(css(".banner .hole")) == ["[words lost]"]
+  expect tab.texts(css(".banner .hole [aria-hidden=true]")) == ["[", "]"]
+}
