@@ -20,7 +20,8 @@ test "every feature is drawn in its place, and a named field bears its name" {
     expect tab.attribute(css(".feature{place}"), "data-trace") == feature.trace.name
   }
 
-  names = features.filter(it => it.trace.is_field_name).map(it => it.title())
+  named = features.filter(it => it.trace.is_field_name).sorted_by(it => (it.at.y, it.at.x))
+  names = named.map(it => it.title())
   expect names.has("Shiffold Close") and tab.texts(css(".field-name")) == names
 }
 

@@ -6,10 +6,11 @@ import ../rules/point { Point }
 import ../rules/trace { Trace }
 import ./paths { placed }
 
-// Those that are out of sight of `viewpoint` are faded, if there is one.
+// Those that are out of sight of `viewpoint` are faded, if there is one. They're drawn from north
+// to south, since `features` begins with the markers in order, which would say what each hole took.
 pub view Features(features: [Feature], year: Int, viewpoint: Point?) {
   <Fading/>
-  for id, feature in features key id {
+  for id, feature in features.sorted_by(it => (it.at.y, it.at.x)) key id {
     thing = feature.in_year(year) else continue
     <g
       class="feature"

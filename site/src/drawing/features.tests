@@ -1,7 +1,7 @@
 import test_tabs { BrowserTab, css }
 import ../making/parish { Parish }
 import ../pictures/shapes { Paint, Picture }
-import ../playing { answers, give_up, open_bramstow, visit }
+import ../playing { answers, give_up, open_bramstow, open_worn, visit }
 
 with test_tabs
 
@@ -42,4 +42,14 @@ test "turning back the years draws the old picture" {
   tab.type("Turn back the years", "995")
   expect picture_in(tab, ".feature[transform='translate(914 460)']") == picture_of(:forked_oak)
   expect tab.count(css(".field-name")) == 0
+}
+
+test "the order of the map's elements goes by place, so it doesn't say which are the markers" {
+  set_time_limit(120s)
+  tab = open_worn(2)
+  places = Parish(2).bounds.features.map(it => (it.at.y, it.at.x)).sorted()
+  drawn = places.map(((y, x)) => ".feature[transform='translate({x} {y})']")
+  for index in 1..drawn.size {
+    expect tab.count(css("{drawn[index - 1]} + {drawn[index]}")) == 1
+  }
 }

@@ -14,6 +14,11 @@ fn banner(tab: BrowserTab) -> List<Text> { tab.texts(css(".banner [role=status] 
 
 fn in_sight(tab: BrowserTab) -> List<Text> { tab.texts(css(".look-around li")) }
 
+fn mentions(tab: BrowserTab, name: Str) -> Int {
+  tab.count(css("body *", showing: name))
+    + tab.count(css("[aria-label*='{name}'], [aria-description*='{name}'], [title*='{name}']"))
+}
+
 test "a worn copy has holes, and is otherwise the fair one" {
   set_time_limit(90s)
   (worn, fair) = (clauses(open_worn(2)), clauses(open_bramstow()))
@@ -72,6 +77,20 @@ test "advice fills just the hole that it's about, in the copy where it was given
   tab.click("Ask the shepherd")
   expect banner(tab) == ["Thence south-east to the sheepfold on the ditch."]
   expect empty_holes(tab) == [1, 6, 8, 11]
+}
+
+// No other clause of Bramstow names any of these.
+test "no text that shows, and no label, says what a hole took until he helps with it" {
+  set_time_limit(120s)
+  tab = open_worn(2)
+  tab.click("How to play")
+  for name in ["beacon", "sheepfold", "hollow oak", "hoar stone", "the ford"] {
+    expect not tab.screen().contains(name) and mentions(tab, name) == 0
+  }
+
+  tab.click("Take up the wand")
+  tab.click("Ask the shepherd")
+  expect mentions(tab, "beacon") > 0
 }
 
 test "the mice are said to have spared only a worn copy that has no holes" {
