@@ -99,6 +99,7 @@
   margin: 0.9rem 0;
   text-align: center;
 
+  &:has(> :nth-child(4)) { grid-template-columns: repeat(2, 1fr) }
   div { display: flex; flex-direction: column-reverse; justify-content: start }
   dd { margin: 0; color: var(--rubric); font-size: 1.45rem; font-weight: bold; white-space: nowrap }
   dt { color: var(--faded-ink); font-size: 0.82rem; line-height: 1.15 }
@@ -110,6 +111,8 @@
   li { align-items: center; gap: 0.3rem; padding-inline: 0; font-size: 0.92rem; line-height: 1.2 }
   li > div { margin-left: 0.4rem }
   .vignette { flex: none; width: 3.1rem }
+  .was-hole { margin-block: 0.1rem; font-style: italic }
+  .badge { background: #43341f; color: #f0e4c4; font-style: normal }
   .outcome { color: var(--rubric); font-style: italic }
   .outcome.found { color: #35652a }
 }

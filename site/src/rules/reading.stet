@@ -46,12 +46,19 @@ pub spec fn hole_could_mean(heading: Heading?, from: Point, place: Point) -> Boo
 }
 
 // Whether a clause, with a hole or without, could lead from a place to something that stands today.
-pub spec fn could_go(clause: Clause, has_hole: Bool, from: Point, to: Feature, ways: [Way]) -> Bool {
-  to.trace.was is some(kind) and if has_hole {
-    hole_could_mean(clause.heading, from, to.at)
-  } else {
-    could_be_read_as(clause, from, kind, to.at, ways)
-  }
+pub spec fn could_go(
+  clause: Clause,
+  has_hole: Bool,
+  from: Point,
+  to: Feature,
+  ways: [Way],
+) -> Bool {
+  to.trace.was is some(kind)
+    and if has_hole {
+      hole_could_mean(clause.heading, from, to.at)
+    } else {
+      could_be_read_as(clause, from, kind, to.at, ways)
+    }
 }
 
 // Whether a hole in this clause could mean two landmarks or more, and the next clause leads on from

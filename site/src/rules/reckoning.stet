@@ -70,6 +70,20 @@ pub fn reckon(walk: Walk, bounds: Bounds) -> Reckoning {
   }
 }
 
+// How many of the holes' markers she found with no help on that clause.
+pub fn read_unaided(walk: Walk, charter: Charter, holes: [Int]) -> Int {
+  require every step in holes { 0 <= step < charter.markers.size - 1 }
+  claim result == holes.count(
+    step => step + 1 < walk.marks.size
+      and walk.marks[step + 1] == charter.markers[step + 1]
+      and walk.help[step] == :unaided
+  )
+
+  holes.count(
+    step => walk.marks.get(step + 1) == charter.target(step) and walk.help[step] == :unaided
+  )
+}
+
 // How much land is inside one loop and outside another, to the nearest acre.
 fn acres_within(inside: [Point], outside: [Point]) -> Int {
   (xs, ys) = (inside.map(at => at.x), inside.map(at => at.y))

@@ -1,4 +1,5 @@
-// The parish that's being walked, the copy of its charter that's open, and the player's circuit of it.
+// The parish that's being walked, the copy of its charter that's open, and the player's circuit of
+// it.
 import ../making/parish { Parish }
 import ../rules/aging { Feature }
 import ../rules/diary { fresh_walk }

@@ -2,7 +2,7 @@
 import widgets/dialog
 import ../drawing/features { Vignette }
 import ../rules/aging { trace_left_by }
-import ../rules/reckoning { Reckoning, reckon }
+import ../rules/reckoning { Reckoning, read_unaided, reckon }
 import ../rules/walk { Help }
 import ../state/game
 import ../state/visit
@@ -10,20 +10,30 @@ import ./survey_map { SurveyMap }
 
 pub view Ending() {
   live tally = reckon(game.circuit, game.current.bounds)
+  live holes_read = read_unaided(game.circuit, game.current.bounds.charter, game.holes)
 
   <TapShield/>
   <SurveyMap/>
   <aside class="sheet">
     <h2>{verdict(@tally)}</h2>
     <p class="grant">"The parish of {game.current.name} has {@tally.acres} acres."</p>
+    <p class="grant">"You walked the {game.edition.name} copy."</p>
     <dl class="tally">
       <div><dt>"markers found"</dt><dd>"{@tally.found} of {@tally.sought}"</dd></div>
+      if not game.holes.is_empty() {
+        <div><dt>"holes read unaided"</dt><dd>"{@holes_read} of {game.holes.size}"</dd></div>
+      }
       <div><dt>"acres given away"</dt><dd>"{@tally.acres_lost}"</dd></div>
       <div><dt>"acres taken from neighbours"</dt><dd>"{@tally.acres_taken}"</dd></div>
     </dl>
     <div class="row onward">
-      <button class="primary" on.click={visit.go_elsewhere(game.edition)}>"Walk another parish"</button>
+      <button class="primary" on.click={visit.go_elsewhere(game.edition)}>
+        "Walk another parish"
+      </button>
       <button on.click={await start_again()}>"Walk it again"</button>
+      if game.edition == :fair {
+        <button on.click={visit.go_elsewhere(:worn)}>"Try a worn charter"</button>
+      }
     </div>
     <ol class="clauses answers">
       for step in 0..@tally.sought { <Answer step={step}/> }
@@ -77,6 +87,12 @@ view Answer(step: Int) {
     <Vignette thing={game.feature(@target).trace}/>
     <div>
       <p class="words"><b>"{step + 1}. The {@kind.words}"</b></p>
+      if game.holes.has(step) {
+        <p class="was-hole">
+          <span class="badge">"Hole"</span>" "
+          <span class="whole-clause">{game.current.bounds.charter.sentence(step)}</span>
+        </p>
+      }
       <p class="now">{game.feature(@target).title()}</p>
       <p class="outcome" class.found={@beaten == @target}>
         {outcome(@beaten, @target, game.circuit.help[step])}

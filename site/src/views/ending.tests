@@ -1,5 +1,5 @@
 import test_tabs { BrowserTab, css, open_blank_tab, role, wait }
-import ../playing { answers, beat_each, give_up, open_bramstow, open_parish, visit }
+import ../playing { answers, beat_each, give_up, open_bramstow, open_parish, open_worn, visit }
 
 with test_tabs
 
@@ -203,4 +203,73 @@ test "nothing on the ending takes a tap until it has been on the screen for a mo
     tap_at(tab, control.x + control.width / 2.0, control.y + control.height / 2.0)
     expect tab.screen() == before and tab.bounding_box(css(".true-bounds")) == map
   }
+}
+
+fn tally_in(tab: BrowserTab) -> List<Text> {
+  figures = tab.texts(css(".tally dd"))
+  List.filled_by(figures.size, index => "{figures[index]} {tab.texts(css(".tally dt"))[index]}")
+}
+
+test "a worn ending counts the holes that she read with no help, and gives their whole clauses" {
+  set_time_limit(240s)
+  tab = open_worn(2)
+  for step, answer in answers {
+    if step + 1 is 2 | 3 { tab.click("Ask the shepherd") }
+    beat_each(tab, [answer])
+  }
+
+  visit(tab, "A pair of stumps, 293 yards north-east")
+  tab.click("Close the circuit")
+  expect tab.is_visible("The bounds are truly beaten")
+    and tab.is_visible("You walked the worn copy.")
+  expect tally_in(tab) == [
+    "12 of 12 markers found",
+    "4 of 5 holes read unaided",
+    "0 acres given away",
+    "0 acres taken from neighbours",
+  ]
+  expect tab.texts(css(".answers li:has(.was-hole) .words")) == [
+    "1. The beacon", "3. The sheepfold", "6. The hollow oak", "8. The hoar stone", "11. The ford",
+  ]
+  expect tab.texts(css(".answers li:nth-child(8) .was-hole"))
+    == ["Hole And on to the hoar stone on the salt way."]
+  expect not tab.is_visible("Try a worn charter")
+}
+
+test "a hole isn't read if she never reached it, or beat the wrong thing" {
+  set_time_limit(90s)
+  tab = open_worn(2)
+  if each(false, true) { beat_each(tab, ["Some stone steps, 149"]) }
+  give_up(tab)
+  expect tally_in(tab)[1] == "0 of 5 holes read unaided"
+}
+
+test "a guess that she takes back costs nothing, unless the shepherd has faulted it" {
+  set_time_limit(120s)
+  (asks, read_count) = each((false, 1), (true, 0))
+  tab = open_worn(2)
+  beat_each(tab, ["Some stone steps, 149"])
+  if asks { tab.click("Ask the shepherd") }
+  tab.click("Take back")
+  beat_each(tab, answers[..1])
+  give_up(tab)
+  expect tally_in(tab)[..2] == ["1 of 12 markers found", "{read_count} of 5 holes read unaided"]
+}
+
+test "a worn copy that the mice have spared has no count of holes" {
+  set_time_limit(90s)
+  tab = open_worn(904)
+  give_up(tab)
+  expect tab.is_visible("You walked the worn copy.") and not tab.is_visible("holes read unaided")
+}
+
+test "a fair ending has no holes, and offers another parish's worn copy" {
+  set_time_limit(90s)
+  tab = open_bramstow()
+  give_up(tab)
+  expect tab.is_visible("You walked the fair copy.") and not tab.is_visible("holes read unaided")
+  expect tab.count(css(".was-hole")) == 0
+  tab.click("Try a worn charter")
+  expect tab.address().ends_with("&copy=worn") and tab.address() != "/?parish=2&copy=worn"
+  expect tab.count(css(".clauses .hole")) > 0
 }
