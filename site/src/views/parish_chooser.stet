@@ -4,14 +4,16 @@ import router
 import widgets/dialog
 import widgets/toasts
 import ../making/parish { ParishNumber, parish_count }
+import ../rules/holes { Edition }
 import ../state/game
 import ../state/visit
 
 pub view ParishChooser(on.close) {
   var wanted: ParishNumber? = none
+  var edition = game.edition
 
   fn go() {
-    visit.go_to(@wanted else return, game.edition)
+    visit.go_to(@wanted else return, @edition)
     on.close()
   }
 
@@ -22,6 +24,23 @@ pub view ParishChooser(on.close) {
         "{game.current.name} is number {visit.number else 0} of {parish_count.with_commas()}. "
         "This browser keeps your last twenty walks, so a number will bring you back to one."
       </p>
+      <fieldset>
+        <legend>"Copy of the charter"</legend>
+        <div class="row">
+          for choice in Edition.all {
+            <label>
+              <input
+                type="radio"
+                name="copy"
+                checked={@edition == choice}
+                on.change={@edition = choice}
+              />
+              if choice == :fair { "Fair copy" } else { "Worn copy" }
+            </label>
+          }
+        </div>
+        <small>"The mice have made holes in the worn copy, which is harder."</small>
+      </fieldset>
       <label>
         "Parish number"
         <span class="input">
@@ -37,7 +56,7 @@ pub view ParishChooser(on.close) {
           class="primary"
           autofocus
           on.click={
-            visit.go_elsewhere(game.edition)
+            visit.go_elsewhere(@edition)
             on.close()
           }
         >
