@@ -112,7 +112,7 @@
   li > div { margin-left: 0.4rem }
   .vignette { flex: none; width: 3.1rem }
   .was-hole { margin-block: 0.1rem; font-style: italic }
-  .badge { background: #43341f; color: #f0e4c4; font-style: normal }
+  .badge { background: #43341f; color: #f0e4c4; font-size: 0.75rem; font-style: normal }
   .outcome { color: var(--rubric); font-style: italic }
   .outcome.found { color: #35652a }
 }

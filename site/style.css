@@ -24,6 +24,7 @@ body { background: var(--vellum) }
 .app :is(h1, h2, p) { margin: 0 }
 
 .app dialog { border: 1px solid #a8935f; background: var(--vellum); color: var(--ink) }
+.app fieldset .row { --gap: 1.5rem }
 
 .masthead {
   display: flex;
@@ -53,7 +54,10 @@ body { background: var(--vellum) }
 
   h2 { color: var(--rubric); font-size: 1.7rem; font-variant: small-caps; text-align: center }
   h2 ~ p { margin-block: 0.6rem; color: inherit; line-height: 1.35 }
-  > button { display: flex; margin: 0.9rem auto 0 }
+  .example { padding-left: 0.8rem; border-left: 3px solid #b9a272; font-style: italic }
+
+  /* The button has the focus, so a small screen would otherwise open at the foot of the dialog. */
+  > button { position: sticky; bottom: 0; display: flex; margin: 0.9rem auto 0 }
 }
 
 .changes {

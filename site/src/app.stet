@@ -11,7 +11,7 @@ import ./state/visit
 import ./views/ending { Ending }
 import ./views/parish_chooser { ParishChooser }
 import ./views/walking { Walking }
-import ./views/welcome { Welcome }
+import ./views/welcome { Welcome, WornWelcome }
 
 const config = site.Config { base: "./" }
 
@@ -20,6 +20,7 @@ claim before game.give_up() { dialog.confirm returned true }
 claim before visit.start_again() { dialog.confirm returned true }
 
 live welcomed = storage.slot("welcomed", false)
+live told_of_holes = storage.slot("told_of_holes", false)
 
 var is_reading_help = not @welcomed.value
 var is_choosing = false
@@ -27,6 +28,7 @@ var is_choosing = false
 fn close_help() {
   @is_reading_help = false
   @welcomed.set(true)
+  if game.edition == :worn { @told_of_holes.set(true) }
 }
 
 // On a phone, the buttons that change the screen are below the map.
@@ -53,7 +55,11 @@ view Page() {
         if game.circuit.is_over { <Ending/> } else { <Walking/> }
       </main>
     }
-    if @is_reading_help { <Welcome on.close={close_help()}/> }
+    if @is_reading_help {
+      <Welcome on.close={close_help()}/>
+    } else if game.edition == :worn and not @told_of_holes.value {
+      <WornWelcome on.close={close_help()}/>
+    }
     if @is_choosing { <ParishChooser on.close={@is_choosing = false}/> }
     <dialog.ConfirmDialog/>
     <toasts.ToastList/>

@@ -1,4 +1,4 @@
-import test_tabs { css, open_tab, role, wait }
+import test_tabs { css, open_blank_tab, open_tab, role, wait }
 import ./making/parish { Parish }
 import ./playing { answers, beat_each, give_up, open_bramstow, wait_until_still, whereabouts }
 
@@ -32,6 +32,51 @@ test "a newcomer is told how to play just once, and can ask again" {
   expect tab.count(role(:dialog)) == 0
   tab.click("How to play")
   expect tab.count(role(:dialog)) == 1
+}
+
+const example = "Thence south-east to [words lost]. And on north to the lone ash."
+
+test "How to play explains holes, and its example shows again with her first worn copy" {
+  set_time_limit(90s)
+  tab = open_tab("/?parish=2")
+  expect tab.texts(css("dialog .example")) == [example]
+  tab.click("Take up the wand")
+  give_up(tab)
+  tab.click("Try a worn charter")
+  expect tab.texts(css("dialog .example")) == [example]
+  tab.click("Take up the wand")
+  expect tab.count(role(:dialog)) == 0
+  tab.visit("/?parish=3&copy=worn")
+  expect tab.count(role(:dialog)) == 0
+}
+
+test "a newcomer who is sent a worn copy is told of holes just once" {
+  tab = open_tab("/?parish=2&copy=worn")
+  expect tab.count(role(:dialog)) == 1 and tab.texts(css("dialog .example")) == [example]
+  tab.click("Take up the wand")
+  expect tab.count(role(:dialog)) == 0
+  tab.reload()
+  expect tab.count(role(:dialog)) == 0
+}
+
+test "on a small phone, How to play opens at its top, with its button in view" {
+  set_time_limit(90s)
+  tab = open_blank_tab()
+  tab.resize(360, 640)
+  tab.visit("/?parish=2")
+  wait(1s)
+  (title, button) = (tab.bounding_box(css("dialog h2")), tab.bounding_box("Take up the wand"))
+  expect title.y > 0.0 and button.y + button.height < 640.0
+}
+
+test "the example can be put away even when nothing can be saved" {
+  tab = open_bramstow()
+  tab.set_storage_full(true)
+  tab.visit("/?parish=2&copy=worn")
+  tab.click("Take up the wand")
+  tab.hide()
+  tab.show()
+  expect tab.count(role(:dialog)) == 0
 }
 
 test "the keys ask, beat and take back, but not by repeating" {
