@@ -18,7 +18,7 @@ It's a page of HTML and SVG, written in Stet. Stet's pages are experimental, and
 - **Ask the shepherd** (H) if you're stuck. He points out a wrong mark, or gives advice, and then leads the way. A marker that he helped with still counts, and the ending says that he did.
 - The last clause leads back to the start. If you give up first, your circuit is closed as it stands. **Walk it again** rubs out the finished walk. The ending takes no taps or clicks for half a second after it's drawn, so that a double tap can't skip it.
 
-The sketch map lies in a bottom corner, and is fitted to where you've been and the ring round your last mark. It shows your steps, your marks, the church, and a dot for each thing in the list. Tap it to fold it away. It stays folded until you open it or reload.
+The sketch map lies in a corner, and is fitted to where you've been and the ring round your last mark. It shows your steps, your marks, the church, and a dot for each thing in the list. Tap it to fold it away. It stays folded until you open it or reload.
 
 On a phone the last map shows each marker's number, which goes with the list below it, and adds the names when you zoom in.
 

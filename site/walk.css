@@ -73,24 +73,35 @@
 
 .overhead { top: 0.6rem; pointer-events: none }
 
-.sketch {
+.stage { --sketch: clamp(6rem, 30vmin, 12rem) }
+
+.app .sketch {
   position: absolute;
-  top: calc(100% + 0.4rem);
-  right: 0;
-  width: clamp(4.4rem, 11vw, 10rem);
-  contain: paint;
+  right: 0.6rem;
+  bottom: 0.6rem;
+  display: grid;
+  place-items: center;
+  width: var(--sketch);
+  height: var(--sketch);
+  padding: 0;
+  contain: strict;
 
-  &.slip { padding: 0 }
-  text { fill: var(--ink); font-size: 240px; font-weight: bold; text-anchor: middle }
-  .needle, .here { fill: var(--rubric) }
-  .church { fill: var(--faded-ink) }
+  &.folded { width: 2.4rem; height: 2.4rem }
+  &:not(.folded) > :not(.drawing) { position: absolute; top: 0.15rem; color: var(--faded-ink); font-size: 0.7rem; line-height: 1 }
+  &:not(.folded) > :last-child { right: 0.15rem; width: 0.8rem; height: 0.8rem }
+  .north { left: 0.2rem; font-weight: bold }
+
+  /* A mark at the edge of the frame spills into the margin. */
+  .drawing { width: 86%; height: 86%; overflow: visible }
+  .symbol { scale: var(--hundredth) }
+  .ring, .track, .walked { vector-effect: non-scaling-stroke }
+  .ring { fill: #dde3b2; stroke: var(--faded-ink); stroke-dasharray: 1 3 }
+  .church, .seen { fill: var(--faded-ink) }
   .mark { fill: var(--woad) }
-  .track { stroke-width: 10; opacity: 0.45 }
-  .walked { stroke-width: 24 }
-}
-
-@media (min-width: 1360px) {
-  .sketch { top: 0 }
+  text { fill: #fff; font-size: 8px; font-weight: bold; text-anchor: middle }
+  .here { fill: var(--rubric); stroke: var(--vellum); stroke-width: 0.8 }
+  .track { stroke-width: 1.2; opacity: 0.5 }
+  .walked { stroke-width: 2 }
 }
 
 .banner {
@@ -107,7 +118,8 @@
   .progress { color: var(--faded-ink); font-size: 0.85rem }
 }
 
-.underfoot { bottom: 0.6rem; max-width: 38rem }
+/* This keeps clear of the sketch map's corner, so that folding the map frees the land there. */
+.underfoot { right: max(var(--sketch) + 1rem, 50% - 19rem); bottom: 0.6rem; max-width: 38rem; margin-right: 0; container: underfoot / inline-size }
 .prompt { display: flex; align-items: center; justify-content: space-between; gap: 1rem }
 
 .close-look {
@@ -134,17 +146,26 @@
   .slip { padding-inline: 0.7rem }
   .banner .clause { font-size: 1.1rem }
   .banner button { padding-inline: 0.35rem }
-  .close-look { grid-template-columns: 3.4rem 1fr; font-size: 0.92rem }
-  .close-look button { grid-column: 1 / -1 }
+}
+
+/* Beside the sketch map there may be little room. */
+@container underfoot (max-width: 28rem) {
+  .prompt { flex-direction: column; align-items: stretch; gap: 0.4rem }
+  .close-look { grid-template-columns: 2.2rem 1fr; gap: 0.2rem 0.5rem; padding-block: 0.5rem; font-size: 0.88rem }
+  .close-look > div { display: contents }
+  .close-look h2 { font-size: 1rem; line-height: 1.1 }
+  .close-look p { line-height: 1.2 }
+  .close-look :is(p, button) { grid-column: 1 / -1 }
+  .close-look button { margin-top: 0.2rem }
 }
 
 /* A phone on its side has no room above or below the walker, so the slips go on either side. */
 @media (max-height: 480px) and (min-width: 561px) {
   .overhead { right: 58% }
-  .sketch { right: auto }
+  .app .sketch { --sketch: 6rem; top: 0.6rem }
   .banner .clause { font-size: 1.05rem }
   .banner button { padding-inline: 0.25rem; font-size: 0.8rem }
-  .underfoot { left: 60% }
+  .underfoot { left: 60%; right: 0.6rem }
   .close-look { grid-template-columns: 1fr; font-size: 0.9rem }
   .close-look .vignette { display: none }
 }

@@ -19,7 +19,7 @@ pub view Walking() {
 
   <section id="stage" class="stage" aria-label="The walk" tabindex="-1">
     <CloseView/>
-    <div class="overhead"><CurrentClause/><SketchMap/></div>
+    <div class="overhead"><CurrentClause/></div>
     <div class="underfoot" aria-live="polite">
       if roaming.nearby is some(id) {
         <CloseLook id={id}/>
@@ -35,6 +35,7 @@ pub view Walking() {
         </div>
       }
     </div>
+    <SketchMap/>
   </section>
   <aside class="sheet">
     <CharterSheet/>
