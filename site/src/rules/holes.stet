@@ -1,10 +1,10 @@
 // Where the mice have been at a charter. They leave a hole only where the next clause settles it.
-import ./bounds { Bounds }
+import ./bounds { Bounds, reads_only_one_way }
 import ./charter { Charter }
 import ./clause { Clause, is_in_sight }
 import ./heading { Heading }
 import ./point { Point }
-import ./reading { could_go, deserves_a_hole, hole_could_mean }
+import ./reading { could_go, deserves_a_hole, hole_could_mean, leads_on }
 
 // Which copy of a charter it is. `copy` is one of Stet's own words.
 pub type Edition = fair | worn
@@ -21,6 +21,11 @@ pub fn holes_in(charter: Charter, edition: Edition) -> List<Int> {
   var holes = List<Int>()
   if edition == :fair { return holes }
   for step in 0..charter.clauses.size - 1 {
+    invariant every hole in holes { 0 <= hole < step }
+    invariant every earlier in 0..step {
+      holes.has(earlier) == (not holes.has(earlier - 1) and deserves_a_hole(charter, earlier))
+    }
+
     if not holes.has(step - 1) and can_be_worked_out(charter, step) { holes.push(step) }
   }
 
@@ -34,10 +39,23 @@ fn can_be_worked_out(charter: Charter, step: Int) -> Bool {
   claim result == deserves_a_hole(charter, step)
 
   (land, next) = (charter.land, charter.clauses[step + 1])
+  (clause, from, truth) = (charter.clauses[step], charter.corners[step], charter.target(step))
+  prove hole_could_mean(clause.heading, from, land.landmarks[truth].at)
+  prove leads_on(next, land, land.landmarks[truth].at)
+
   var has_rival = false
   for id, guess in land.landmarks {
-    if id == charter.target(step) { continue }
-    if not could_fill(charter.clauses[step], charter.corners[step], guess.at) { continue }
+    invariant has_rival == any rival in 0..id {
+      rival != truth and hole_could_mean(clause.heading, from, land.landmarks[rival].at)
+    }
+
+    invariant every rival in 0..id {
+      if rival != truth and hole_could_mean(clause.heading, from, land.landmarks[rival].at) {
+        not leads_on(next, land, land.landmarks[rival].at)
+      }
+    }
+
+    if id == truth or not could_fill(clause, from, guess.at) { continue }
     if land.landmarks.any(onward => next.fits(guess.at, onward, land.ways)) { return false }
     has_rival = true
   }
@@ -53,18 +71,52 @@ fn could_fill(clause: Clause, from: Point, place: Point) -> Bool {
 
 // The harm to rule out is a worn copy that has no answer, or two. Of all the circuits from the
 // first marker, by anything that stands today, the true one fits it and no other does.
-pub proof fn only_the_true_circuit_fits(bounds: Bounds, circuit: [Int]) {
+pub proof fn only_the_true_circuit_fits(bounds: Bounds, holes: [Int], circuit: [Int]) {
   require circuit.size == bounds.charter.markers.size and circuit[0] == bounds.charter.markers[0]
   require every id in circuit { 0 <= id < bounds.features.size }
+  require holes == holes_in(bounds.charter, :worn)
+  claim (circuit == bounds.charter.markers)
+    == every step in 0..circuit.size { follows(bounds, holes, circuit, step) }
 
-  spec holes = holes_in(bounds.charter, :worn)
-  claim (circuit == bounds.charter.markers) == every step in 0..circuit.size {
-    could_go(
-      bounds.charter.clauses[step],
-      holes.has(step),
-      bounds.features[circuit[step]].at,
-      bounds.features[circuit[(step + 1) % circuit.size]],
-      bounds.charter.land.ways,
+  if every step in 0..circuit.size { follows(bounds, holes, circuit, step) } {
+    keeps_to_the_bounds(bounds, holes, circuit, circuit.size - 1)
+  }
+}
+
+spec fn follows(bounds: Bounds, holes: [Int], circuit: [Int], step: Int) -> Bool {
+  could_go(
+    bounds.charter.clauses[step],
+    holes.has(step),
+    bounds.features[circuit[step]].at,
+    bounds.features[circuit[(step + 1) % circuit.size]],
+    bounds.charter.land.ways,
+  )
+}
+
+// Each marker settles the next, by its own clause if that's whole, or else by the one after.
+proof fn keeps_to_the_bounds(bounds: Bounds, holes: [Int], circuit: [Int], last: Int) {
+  require circuit.size == bounds.charter.markers.size and circuit[0] == bounds.charter.markers[0]
+  require every id in circuit { 0 <= id < bounds.features.size }
+  require every hole in holes {
+    0 <= hole < circuit.size - 1
+      and not holes.has(hole + 1)
+      and deserves_a_hole(bounds.charter, hole)
+  }
+
+  require every step in 0..circuit.size { follows(bounds, holes, circuit, step) }
+  require 0 <= last < circuit.size
+  claim every step in 0..=last { circuit[step] == bounds.charter.markers[step] }
+
+  if last == 0 { return }
+  keeps_to_the_bounds(bounds, holes, circuit, last - 1)
+  prove follows(bounds, holes, circuit, last - 1) and follows(bounds, holes, circuit, last)
+  if holes.has(last - 1) {
+    prove leads_on(
+      bounds.charter.clauses[last],
+      bounds.charter.land,
+      bounds.features[circuit[last]].at,
     )
+  } else {
+    reads_only_one_way(bounds, last - 1, circuit[last])
   }
 }

@@ -81,7 +81,8 @@ pub spec fn deserves_a_hole(charter: Charter, step: Int) -> Bool {
   }
 }
 
-spec fn leads_on(clause: Clause, land: Land, from: Point) -> Bool {
+// Whether the clause fits anything from this place.
+pub spec fn leads_on(clause: Clause, land: Land, from: Point) -> Bool {
   any landmark in land.landmarks {
     could_be_read_as(clause, from, landmark.kind, landmark.at, land.ways)
   }

@@ -4,7 +4,7 @@ import ./point { Point, sight }
 // A square of land.
 pub data Frame { west: Int, north: Int, side: Int }
 
-// The smallest square round the ring of sight at her last mark and all of `places`.
+// A square that's fitted round the ring of sight at her last mark and all of `places`.
 pub fn Frame.fitted(last_mark: Point, places: [Point]) -> Frame {
   claim every at in places { result.holds(at.x, at.y) }
   claim result.holds(last_mark.x - 330, last_mark.y - 330)
@@ -12,7 +12,11 @@ pub fn Frame.fitted(last_mark: Point, places: [Point]) -> Frame {
 
   var west = last_mark.x - sight, east = last_mark.x + sight
   var north = last_mark.y - sight, south = last_mark.y + sight
-  for at in places {
+  for index, at in places {
+    invariant west <= last_mark.x - sight and east >= last_mark.x + sight
+    invariant north <= last_mark.y - sight and south >= last_mark.y + sight
+    invariant every it in places[..index] { west <= it.x <= east and north <= it.y <= south }
+
     (west, east) = (min(west, at.x), max(east, at.x))
     (north, south) = (min(north, at.y), max(south, at.y))
   }
