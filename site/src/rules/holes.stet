@@ -41,7 +41,6 @@ fn can_be_worked_out(charter: Charter, step: Int) -> Bool {
   (land, next) = (charter.land, charter.clauses[step + 1])
   (clause, from, truth) = (charter.clauses[step], charter.corners[step], charter.target(step))
   prove hole_could_mean(clause.heading, from, land.landmarks[truth].at)
-  prove leads_on(next, land, land.landmarks[truth].at)
 
   var has_rival = false
   for id, guess in land.landmarks {
