@@ -40,6 +40,7 @@ Each charter has a **fair copy** and a harder **worn copy**, at an address such 
 
 - The true bounds and the acres go straight from marker to marker, even where a clause follows a brook's bends.
 - A reload in mid-stride loses the steps since you last stopped.
+- A tab that has been open since before there were worn copies takes every walk for a fair one, and would save them so. Reload it before walking in it.
 - B, U and H need a Latin keyboard layout. Their buttons work on any.
 
 ## The rules that it keeps
@@ -68,6 +69,15 @@ The generator only proposes a route and its wording. A check then accepts or ref
 - The proof stops at the straight legs, so it doesn't cover the bends of a brook that a clause follows.
 - Only tested, on one parish: that the ending draws that loop and hers, and names the markers in order. That the labels are large enough and uncovered is tested on three parishes and five sizes of screen.
 
+**Exactly one circuit fits a worn copy, and it's the true one.**
+- Proved: a clause has a hole just when the rule above gives it one, and a fair copy has none. Of all the circuits from the first marker, by anything that stands today, the true one fits the worn copy and no other does. rules/reading.stet says what a hole could mean, and again shares no code with what finds the holes.
+- Only tested, on all 9,999 parishes: the number of holes, and that a separate reader who tries every guess at the printed sentences is left with the true circuit alone.
+
+**Nothing on the page says what a hole took,** until the shepherd helps with it or the walk ends.
+- Proved: a hole stays empty just until there has been help with its clause. Its wording then goes only by its place in the charter and its heading, whatever its marker and its way.
+- Only tested, on one parish: that the page shows that wording, that no other text or label names what was lost, that the holes are one size, and that things are drawn in order of place, so that the markup doesn't pick out the markers.
+- The page makes each parish for itself, so someone who reads its code or its saved walks could still cheat.
+
 **Nothing appears before its earliest year.** That's 1300 for a stone bridge, 1400 for an inn, 1500 for an odd gatepost, 1600 for a tall house, 1700 for a clump of pines, 1750 for an iron pump and 1936 for a survey pillar. A date that's drawn too early moves to a year from then to 1950, and until its date the old landmark stands there.
 - Proved: in no year is a feature shown as a trace that's too early by the code's table, and an old landmark's date moves only if it was too early.
 - Only tested: that the table has those years, and that the moved dates are spread over their spans, on all 9,999 parishes. That the slider draws each year by this rule is tested on three.
@@ -80,8 +90,10 @@ These are proved of the walk too:
 - Any new mark is accepted until only the closing clause is left, and then only the start. So someone who follows the charter can always beat the next marker.
 - Nothing is beaten twice, apart from the start when the circuit closes. Taking back removes just the last mark, and a finished walk's marks can't change.
 - The score is the number of markers that she beat in their turn. The mistake that the shepherd finds is her first.
+- The holes read unaided are those whose marker she beat in its turn, with no help on that clause.
+- The sketch map's frame takes in all the places that it's given, and the ring round her last mark. That it's no larger than it needs to be is only tested.
 - Whatever marks were saved, a walk that's taken up again starts at the first marker and names only features that exist. That it's the very walk that was saved is only tested.
-- Saving a walk leaves those in other parishes alone, apart from the oldest when there are more than twenty. Just opening a parish drops none. Reopening one puts its saved walk last in the diary, unchanged. That each way of coming back does so is only tested. Telling a walk from a parish that's only been opened is tested, and not proved.
+- Saving a walk leaves those in other parishes, and in the other copy, alone, apart from the oldest when there are more than twenty. Just opening a parish drops none. Reopening one puts its saved walk last in the diary, unchanged. That each way of coming back does so, and that old links and saved walks open the fair copy, is only tested. Telling a walk from a parish that's only been opened is tested, and not proved.
 - No button or key gives up a walk, or starts it again, without asking. This one relies on Stet's experimental model of a page.
 
 The proofs are about calls that return, and don't rule out a panic. No claim says that the page passes these rules the right values.
@@ -92,7 +104,7 @@ The acres, walking, the browser's storage, the guard against a double tap, what 
 
 | In site/src | What's there |
 |-|-|
-| rules/ | The rules and their claims. Start with reading.stet, charter.stet and bounds.stet. |
+| rules/ | The rules and their claims. Start with reading.stet, charter.stet and bounds.stet. holes.stet has the worn copy's. |
 | making/ | The generator. parish.stet calls the rest in order. |
 | pictures/ | A picture for each landmark and trace, as data. |
 | drawing/ | The map. |
@@ -103,5 +115,6 @@ A saved walk names its parish only by number. So a change to the generator would
 
 The page uses Stet's look, icons, dialog, toasts and shortcuts, and extra/zoomable for the last map. It leaves these:
 - **extra/zoomable, for the close view.** That has to follow the walker, and zooming out would give the game away.
+- **extra/zoomable, for the sketch map.** That fits itself to where she has been, and a tap folds it.
 - **extra/data_table.** The ending is the charter's markers with pictures, in their fixed order. It's a list, with no columns to sort or filter.
 - **extra/panes.** The charter needs just one width, and goes below the map on a phone.
