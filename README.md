@@ -10,6 +10,10 @@ It's a page of HTML and SVG, written in Stet. Stet's pages are experimental, and
     slow/colours.py     # needs Python, and the gate doesn't run it
     stet release        # writes the site to site/dist
 
+## Open question
+
+**Should every clause that runs along a way lose its heading?** That was asked for, but some would then have two answers, so [those keep it](#along-a-way). Dropping theirs too would take other words to tell the answers apart, such as "upstream" or "the nearer", or a change to the land or the holes.
+
 ## Playing
 
 - Tap or hold on the map to walk, or use the arrow keys or WASD. On another keyboard layout, the keys in WASD's places walk and do nothing else. Hedges and brooks don't stop you. The list under the charter gives what's in sight in words, and takes you there.
@@ -24,12 +28,20 @@ On a phone the last map shows each marker's number, which goes with the list bel
 
 There are 9,999 parishes, each with 11 to 14 markers and an address such as `?parish=2` to send to a friend. The browser keeps your last twenty walks, and a parish that you've only opened isn't one of them. A first visit picks a parish at random, and after that the bare address opens the one that you last opened or moved in, however you got there. Reopening a walk makes it your latest, and changes nothing in it. Two tabs in the same copy of one parish share a walk, and steps are saved each time that you stop.
 
+### Along a way
+
+A clause that runs **along** a brook, the ditch or the salt way gives no heading, in either copy, so that you have to find the way: "And on along the ditch to the rushy mere." A clause that's only **on** a way, or names none, is as the scribe wrote it. The heading stays in just three cases:
+
+- **The clause would fit two landmarks without it,** which rule 1 forbids. It stays in both copies, as in the first clause of parish 14.
+- **The clause comes after a hole, and without it would lead on from a wrong guess too.** It stays in the worn copy alone, even once that hole is filled, as in clause 4 of parish 62.
+- **The clause has a hole.** The worn copy gives it as the scribe wrote it, whether it's empty, filled in or whole at the ending.
+
 ### The worn copy
 
 Each charter has a **fair copy** and a harder **worn copy**, at an address such as `?parish=2&copy=worn`. Any other value of `copy`, or none, means the fair one. The land and the true bounds are the same.
 
 - A **hole** takes a marker's name and any way, and leaves any heading: "Thence south-east to [words lost]." It could mean any old landmark, beaten or not, that's in sight of the previous marker and on that heading. Modern things never count.
-- Going from the first clause, one gets a hole just when it isn't the closing clause, the one before has no hole, the hole could mean two or more landmarks, and the next clause fits something from the true marker and nothing from the others. For this, the closing clause means any landmark of its kind, with its heading and its way. A worn copy with no holes says "The mice have spared this one."
+- Going from the first clause, one gets a hole just when it isn't the closing clause, the one before has no hole, the hole could mean two or more landmarks, and the next clause fits something from the true marker and nothing from the others. For this, the closing clause means any landmark of its kind, with its heading and its way. This goes by the clauses as the scribe wrote them, so leaving out a heading never moves a hole. A worn copy with no holes says "The mice have spared this one."
 - At an empty hole the banner shows the next clause too. Beat a guess, look round and take it back, which costs nothing and never fills the hole. Any help from the shepherd with that clause, even a faulted mark, fills it in for the rest of that walk.
 - The ending says which copy you walked. If it has holes, it counts those whose marker you found with no help on that clause, and gives each one's whole clause. A fair ending offers **Try a worn charter**, in another parish.
 - **Parishes** offers both copies for Go and Pick one for me, starting at the one that's open. Copy a link and Walk another parish keep the copy that's open.
