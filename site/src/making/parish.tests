@@ -1,6 +1,7 @@
 import ../rules/aging { Feature }
 import ../rules/description { describe }
-import ../rules/holes { holes_in }
+import ../rules/charter { Charter }
+import ../rules/holes { Edition, holes_in }
 import ../rules/land { Way }
 import ../rules/point { Point }
 import ../rules/wording { wording_of }
@@ -32,12 +33,20 @@ fn could_be_meant(sentence: Str, from: Point, feature: Feature, ways: [Way]) -> 
   true
 }
 
+fn printed(charter: Charter, holes: [Int], step: Int) -> Text {
+  match wording_of(charter, holes, step, :unaided) {
+    :whole(words) => words
+    :holed(before) => "{before}[words lost]."
+    :filled(_, _) => panic("nobody has helped")
+  }
+}
+
 fn follow_the_words(parish: Parish) {
   (charter, features) = (parish.bounds.charter, parish.bounds.features)
   var here = charter.corners[0], visited = List<Point>()
   for step in 0..charter.clauses.size {
     visited.push(here)
-    sentence = charter.sentence(step)
+    sentence = printed(charter, holes_in(charter, :fair), step)
     meant = features.filter(feature => could_be_meant(sentence, here, feature, charter.land.ways))
     expect meant.size == 1
     here = meant[0].at
@@ -58,12 +67,7 @@ fn routes_through_worn_copy(parish: Parish) -> List<List<Point>> {
   holes = holes_in(charter, :worn)
   var routes: List<List<Point>> = [[charter.corners[0]]]
   for step in 0..charter.clauses.size {
-    sentence = match wording_of(charter, holes, step, :unaided) {
-      :whole(words) => words
-      :holed(before) => "{before}[words lost]."
-      :filled(_, _) => panic("nobody has helped")
-    }
-
+    sentence = printed(charter, holes, step)
     routes = routes.flat_map(
       route => features
         .filter(feature => could_be_meant(sentence, route[step], feature, charter.land.ways))
@@ -81,6 +85,60 @@ test "in every parish, the worn copy's written words leave only the true circuit
     corners = parish.bounds.charter.corners
     expect routes_through_worn_copy(parish) == [corners + [corners[0]]]
   }
+}
+
+fn places_meant(parish: Parish, sentence: Str, from: Point) -> List<Point> {
+  parish.bounds.features
+    .filter(feature => could_be_meant(sentence, from, feature, parish.bounds.charter.land.ways))
+    .map(feature => feature.at)
+}
+
+// How many headings before "along" a copy has left out, and why it has kept the others.
+data Headings { left_out: Int = 0, for_a_rival: Int = 0, for_a_hole: Int = 0 }
+
+// Strikes each such heading out of the scribe's sentence, and sees whether the reader can manage.
+fn Headings.proofread(edit self, parish: Parish, edition: Edition) {
+  charter = parish.bounds.charter
+  holes = holes_in(charter, edition)
+  for step, corner in charter.corners {
+    if holes.has(step) { continue }
+    written = charter.sentence(step)
+    var terse = copy written
+    for word in compass { terse = terse.replace(" {word} along ", " along ") }
+
+    shown = printed(charter, holes, step)
+    guesses = if holes.has(step - 1) {
+      places_meant(parish, printed(charter, holes, step - 1), charter.corners[step - 1])
+    } else {
+      []
+    }
+
+    if terse == written {
+      expect shown == written
+    } else if places_meant(parish, terse, corner).size > 1 {
+      expect shown == written
+      @for_a_rival += 1
+    } else if guesses.any(it => it != corner and not places_meant(parish, terse, it).is_empty()) {
+      expect shown == written
+      @for_a_hole += 1
+    } else {
+      expect shown == terse
+      @left_out += 1
+    }
+  }
+}
+
+test "in every parish, a clause along a way has a heading just where the reader needs it" {
+  set_time_limit(300s)
+  var fair = Headings {}, worn = Headings {}
+  for number in 1..=parish_count {
+    parish = Parish(number)
+    fair.proofread(parish, :fair)
+    worn.proofread(parish, :worn)
+  }
+
+  expect fair == Headings { left_out: 21_916, for_a_rival: 5162 }
+  expect worn == Headings { left_out: 16_998, for_a_rival: 4075, for_a_hole: 414 }
 }
 
 test "a parish's features suit their places and their dates" (number: ParishNumber) {

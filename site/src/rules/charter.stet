@@ -86,8 +86,11 @@ pub proof fn comes_to_nothing_twice(charter: Charter, one: Int, other: Int) {
 
 pub fn Charter.opening(self) -> Text { "First at the {@land.landmarks[@markers[0]].kind.words}." }
 
-pub fn Charter.sentence(self, step: Int) -> Text {
-  words = @clauses[step].words()
+// A clause as the scribe wrote it, which may have a heading that a copy leaves out.
+pub fn Charter.sentence(self, step: Int) -> Text { @sentence_for(@clauses[step], step) }
+
+pub fn Charter.sentence_for(self, clause: Clause, step: Int) -> Text {
+  words = clause.words()
   if step == @clauses.size - 1 { return "And so {words}, where it began." }
   "{link_before(step)} {words}."
 }

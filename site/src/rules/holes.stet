@@ -4,7 +4,7 @@ import ./charter { Charter }
 import ./clause { Clause, is_in_sight }
 import ./heading { Heading }
 import ./point { Point }
-import ./reading { could_go, deserves_a_hole, hole_could_mean, leads_on }
+import ./reading { could_go, deserves_a_hole, hole_could_mean, leads_on, settles_a_hole }
 
 // Which copy of a charter it is. `copy` is one of Stet's own words.
 pub type Edition = fair | worn
@@ -26,19 +26,21 @@ pub fn holes_in(charter: Charter, edition: Edition) -> List<Int> {
       holes.has(earlier) == (not holes.has(earlier - 1) and deserves_a_hole(charter, earlier))
     }
 
-    if not holes.has(step - 1) and can_be_worked_out(charter, step) { holes.push(step) }
+    if not holes.has(step - 1) and can_be_worked_out(charter, step, charter.clauses[step + 1]) {
+      holes.push(step)
+    }
   }
 
   holes
 }
 
 // Whether a hole here would leave a choice, and the next clause would rule out every wrong guess.
-// That clause always fits something from the true marker, or it wouldn't be in a charter.
-fn can_be_worked_out(charter: Charter, step: Int) -> Bool {
+pub fn can_be_worked_out(charter: Charter, step: Int, next: Clause) -> Bool {
   require 0 <= step < charter.clauses.size - 1
-  claim result == deserves_a_hole(charter, step)
+  proved require leads_on(next, charter.land, charter.corners[step + 1])
+  claim result == settles_a_hole(charter, step, next)
 
-  (land, next) = (charter.land, charter.clauses[step + 1])
+  land = charter.land
   (clause, from, truth) = (charter.clauses[step], charter.corners[step], charter.target(step))
   prove hole_could_mean(clause.heading, from, land.landmarks[truth].at)
 

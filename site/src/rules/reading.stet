@@ -61,9 +61,14 @@ pub spec fn could_go(
     }
 }
 
-// Whether a hole in this clause could mean two landmarks or more, and the next clause leads on from
-// the true one alone.
+// Holes go by the clauses as the scribe wrote them, whatever a copy leaves out.
 pub spec fn deserves_a_hole(charter: Charter, step: Int) -> Bool {
+  settles_a_hole(charter, step, charter.clauses[step + 1])
+}
+
+// Whether a hole in this clause could mean two landmarks or more, and `next` leads on from the true
+// one alone.
+pub spec fn settles_a_hole(charter: Charter, step: Int, next: Clause) -> Bool {
   (land, truth) = (charter.land, charter.markers[step + 1])
   (heading, from) = (charter.clauses[step].heading, charter.corners[step])
   has_a_choice = any one in 0..land.landmarks.size {
@@ -76,7 +81,7 @@ pub spec fn deserves_a_hole(charter: Charter, step: Int) -> Bool {
 
   has_a_choice and every id in 0..land.landmarks.size {
     if hole_could_mean(heading, from, land.landmarks[id].at) {
-      leads_on(charter.clauses[step + 1], land, land.landmarks[id].at) == (id == truth)
+      leads_on(next, land, land.landmarks[id].at) == (id == truth)
     }
   }
 }

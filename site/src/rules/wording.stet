@@ -1,5 +1,6 @@
 // What can be read of a clause, in a copy that may have holes.
 import ./charter { Charter, link_before }
+import ./copying { copied_clause }
 import ./walk { Help }
 
 // An empty hole holds nothing of what it took, so a view that draws one can't give that away.
@@ -10,7 +11,10 @@ pub fn wording_of(charter: Charter, holes: [Int], step: Int, help: Help) -> Word
   claim (result is :whole(_)) == not holes.has(step)
   claim (result is :holed(_)) == (holes.has(step) and help == :unaided)
 
-  if not holes.has(step) { return :whole(charter.sentence(step)) }
+  if not holes.has(step) {
+    return :whole(charter.sentence_for(copied_clause(charter, holes, step), step))
+  }
+
   heading = if charter.clauses[step].heading is some(point) { "{point.word} " } else { "" }
   outset = "{link_before(step)} {heading}"
   if help == :unaided { return :holed("{outset}to ") }

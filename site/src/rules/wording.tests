@@ -1,5 +1,5 @@
 import ../making/parish { Parish, ParishNumber }
-import ./holes { holes_in }
+import ./holes { Edition, holes_in }
 
 fn in_bramstow(clause: Int, help: Help) -> Wording {
   charter = Parish(2).bounds.charter
@@ -19,11 +19,39 @@ test "any help fills a hole" {
   expect in_bramstow(8, help) == :filled("And on ", "to the hoar stone on the salt way.")
 }
 
-test "once its holes are filled, a worn copy reads like the fair one" (number: ParishNumber) {
+test "a hole that's filled in reads as the scribe wrote it" (number: ParishNumber) {
   charter = Parish(number).bounds.charter
   holes = holes_in(charter, :worn)
   for step in holes {
     :filled(before, added) = wording_of(charter, holes, step, :told) else panic("he has helped")
     expect before + added == charter.sentence(step)
   }
+}
+
+fn unaided(number: ParishNumber, edition: Edition, clause: Int) -> Wording {
+  charter = Parish(number).bounds.charter
+  wording_of(charter, holes_in(charter, edition), clause - 1, :unaided)
+}
+
+test "a clause that runs along a way has no heading, in either copy" {
+  edition = each(Edition.fair, Edition.worn)
+  expect unaided(3, edition, 12) == :whole("And on along the ditch to the beacon.")
+  expect unaided(4, edition, 5) == :whole("Then along the ditch to the great willow.")
+}
+
+test "a hole has a heading just if the scribe gave it one" {
+  expect unaided(3, :fair, 11) == :whole("Thence along the ditch to the forked oak.")
+  expect unaided(3, :worn, 11) == :holed("Thence west to ")
+  expect unaided(4, :worn, 12) == :holed("And on to ")
+}
+
+test "a heading stays where the way leads to two landmarks of that kind" {
+  edition = each(Edition.fair, Edition.worn)
+  expect unaided(14, edition, 1) == :whole("Then north along the ditch to the old thorn.")
+}
+
+test "a heading that rules out a wrong guess at a hole stays in the worn copy alone" {
+  expect unaided(62, :worn, 3) == :holed("Thence to ")
+  expect unaided(62, :worn, 4) == :whole("And on north along the ditch to the holy cross.")
+  expect unaided(62, :fair, 4) == :whole("And on along the ditch to the holy cross.")
 }

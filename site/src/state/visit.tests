@@ -112,6 +112,23 @@ test "a walk that an earlier version saved in the last parish opens where it was
   expect tab.texts(css(".outcome"))[..3] == ["The shepherd led you to it", "Found", "Not reached"]
 }
 
+test "a walk that was saved with the old wording carries on with the new, to the same score" {
+  set_time_limit(300s)
+  tab = open_bramstow()
+  entry = `"parish":2,"marks":[0,1,2,3],"help":[],"is_over":false,"track":[]`
+  tab.store(:local, "walks", `{"entries":[{` + entry + `}]}`)
+  tab.visit("/?parish=2")
+  tab.set_frame_rate(10)
+  expect tab.is_visible("Clause 4 of 13")
+  expect tab.texts(css(".clause")) == ["And on along the ditch to the rushy mere."]
+  beat_each(tab, answers[3..])
+  tab.click("Go to the start")
+  wait_until_still(tab)
+  tab.click("Close the circuit")
+  expect tab.texts(css(".tally dd")) == ["12 of 12", "0", "0"]
+  expect tab.is_visible("The parish of Bramstow has 146 acres.")
+}
+
 test "looking through twenty other parishes doesn't cost her the one walk that she has begun" {
   set_time_limit(180s)
   tab = open_bramstow()

@@ -1,5 +1,7 @@
 import test_tabs { BrowserTab, css }
-import ../playing { answers, beat_each, give_up, open_bramstow, open_worn }
+import ../playing {
+  answers, beat_each, give_up, open_bramstow, open_parish, open_worn, wait_until_still,
+}
 
 with test_tabs
 
@@ -17,6 +19,82 @@ fn in_sight(tab: BrowserTab) -> List<Text> { tab.texts(css(".look-around li")) }
 fn mentions(tab: BrowserTab, name: Str) -> Int {
   tab.count(css("body *", showing: name))
     + tab.count(css("[aria-label*='{name}'], [aria-description*='{name}'], [title*='{name}']"))
+}
+
+// Has the shepherd lead her through this many clauses.
+fn be_led(tab: BrowserTab, clause_count: Int) {
+  for _ in 0..clause_count {
+    tab.click("Ask the shepherd")
+    tab.click("Have him lead")
+    wait_until_still(tab)
+    tab.click("Beat this mark")
+  }
+}
+
+test "the clauses that run along a way give no heading, and the others do as they did" {
+  set_time_limit(90s)
+  expect clauses(open_bramstow())[1..] == [
+    "Then east to the beacon.",
+    "From there south-east to the great willow.",
+    "Thence south-east to the sheepfold on the ditch.",
+    "And on along the ditch to the rushy mere.",
+    "Then south to the wolf pit.",
+    "From there south-west to the hollow oak.",
+    "Thence west to the heathen barrow.",
+    "And on to the hoar stone on the salt way.",
+    "Then along the salt way to the apple tree.",
+    "From there along the salt way to the old thorn.",
+    "Thence north-east to the ford on the Hart's Bourne.",
+    "And on along the Hart's Bourne to the mill.",
+    "And so north-east to the forked oak, where it began.",
+  ]
+}
+
+test "the clause that the banner shows below a hole has lost its heading too" {
+  set_time_limit(120s)
+  tab = open_worn(2)
+  beat_each(tab, answers[..2])
+  expect banner(tab)
+    == ["Thence south-east to [words lost].", "And on along the ditch to the rushy mere."]
+}
+
+test "a first clause loses its heading, while the list and the shepherd still help" {
+  set_time_limit(90s)
+  tab = open_parish(18)
+  expect banner(tab) == ["Then along the ditch to the wolf pit."]
+    and clauses(tab)[1] == banner(tab)[0]
+  tab.click(css(".look-around summary"))
+  expect in_sight(tab).has("Woolpit Piece on Grim's Dyke, 299 yards north")
+  tab.click("Ask the shepherd")
+  expect tab.texts(css(".advice")) == [
+    "“A pit slumps into a dell. Woolpit was never about wool. The ditch is called Grim's Dyke now.”",
+  ]
+  tab.click("Have him lead")
+  wait_until_still(tab)
+  expect tab.texts(css(".close-look h2")) == ["Woolpit Piece"]
+}
+
+test "a hole in a clause along a way keeps its heading when it's filled, and at the ending" {
+  set_time_limit(300s)
+  whole = "Thence west along the ditch to the forked oak."
+  tab = open_worn(3)
+  be_led(tab, 10)
+  expect banner(tab) == ["Thence west to [words lost].", "And on along the ditch to the beacon."]
+  tab.click("Ask the shepherd")
+  expect banner(tab) == [whole]
+  expect clauses(tab)[11..13] == [whole, "And on along the ditch to the beacon."]
+  give_up(tab)
+  expect tab.texts(css(".whole-clause")).has(whole)
+}
+
+test "a heading that a hole needs is in the banner, and stays once the hole is filled" {
+  set_time_limit(120s)
+  next = "And on north along the ditch to the holy cross."
+  tab = open_worn(62)
+  be_led(tab, 2)
+  expect banner(tab) == ["Thence to [words lost].", next]
+  be_led(tab, 1)
+  expect banner(tab) == [next] and clauses(tab)[4] == next
 }
 
 test "a worn copy has holes, and is otherwise the fair one" {

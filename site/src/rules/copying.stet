@@ -1,0 +1,18 @@
+// A copy leaves the heading out of a clause that runs along a way, so that she has to find the way.
+import ./charter { Charter, singles_out }
+import ./clause { Clause }
+import ./holes { can_be_worked_out }
+
+// A clause as it stands in the copy that has these holes. Its heading stays if it has a hole, or if
+// the heading is needed to rule out a second landmark or a wrong guess at the hole before it.
+pub fn copied_clause(charter: Charter, holes: [Int], step: Int) -> Clause {
+  written = charter.clauses[step]
+  if written.via is not :along(_) or holes.has(step) { return written }
+  terse = Clause { ..written, heading: none }
+  if not singles_out(terse, charter.land, charter.corners[step], charter.target(step)) {
+    return written
+  }
+
+  if holes.has(step - 1) and not can_be_worked_out(charter, step - 1, terse) { return written }
+  terse
+}
