@@ -3,7 +3,7 @@ import ./aging {
   ChangeYear, Fate, Feature, believable_year, earliest_year, is_too_early, trace_left_by,
 }
 import ./charter { Charter, singles_out }
-import ./reading { could_be_read_as }
+import ./reading { as_copied, could_be_read_as }
 
 // The old landmarks keep their positions in `features`, and the modern things come after them.
 // `histories` has their years as they were drawn, which is how the parishes were first published.
@@ -64,8 +64,8 @@ pub proof fn has_one_answer(bounds: Bounds, step: Int, id: Int) {
 }
 
 // Rule 1 from end to end, with none of the code that judges a clause. Of all that stands today, the
-// words can be read as the next marker in the charter's list, and as nothing else.
-pub proof fn reads_only_one_way(bounds: Bounds, step: Int, id: Int) {
+// words of any copy can be read as the next marker in the charter's list, and as nothing else.
+pub proof fn reads_only_one_way(bounds: Bounds, holes: [Int], step: Int, id: Int) {
   require 0 <= step < bounds.charter.markers.size and 0 <= id < bounds.features.size
 
   spec markers = bounds.charter.markers
@@ -74,7 +74,7 @@ pub proof fn reads_only_one_way(bounds: Bounds, step: Int, id: Int) {
   claim (id == markers[(step + 1) % markers.size])
     == (seen.trace.was is some(kind)
       and could_be_read_as(
-        bounds.charter.clauses[step],
+        as_copied(bounds.charter, holes, step),
         from,
         kind,
         seen.at,

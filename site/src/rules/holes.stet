@@ -4,7 +4,7 @@ import ./charter { Charter }
 import ./clause { Clause, is_in_sight }
 import ./heading { Heading }
 import ./point { Point }
-import ./reading { could_go, deserves_a_hole, hole_could_mean, leads_on, settles_a_hole }
+import ./reading { as_copied, could_go, deserves_a_hole, hole_could_mean, leads_on, settles_a_hole }
 
 // Which copy of a charter it is. `copy` is one of Stet's own words.
 pub type Edition = fair | worn
@@ -86,7 +86,7 @@ pub proof fn only_the_true_circuit_fits(bounds: Bounds, holes: [Int], circuit: [
 
 spec fn follows(bounds: Bounds, holes: [Int], circuit: [Int], step: Int) -> Bool {
   could_go(
-    bounds.charter.clauses[step],
+    as_copied(bounds.charter, holes, step),
     holes.has(step),
     bounds.features[circuit[step]].at,
     bounds.features[circuit[(step + 1) % circuit.size]],
@@ -113,11 +113,11 @@ proof fn keeps_to_the_bounds(bounds: Bounds, holes: [Int], circuit: [Int], last:
   prove follows(bounds, holes, circuit, last - 1) and follows(bounds, holes, circuit, last)
   if holes.has(last - 1) {
     prove leads_on(
-      bounds.charter.clauses[last],
+      as_copied(bounds.charter, holes, last),
       bounds.charter.land,
       bounds.features[circuit[last]].at,
     )
   } else {
-    reads_only_one_way(bounds, last - 1, circuit[last])
+    reads_only_one_way(bounds, holes, last - 1, circuit[last])
   }
 }

@@ -86,6 +86,18 @@ pub spec fn settles_a_hole(charter: Charter, step: Int, next: Clause) -> Bool {
   }
 }
 
+// A clause loses its heading just if it runs along a way, has no hole, and can do without one.
+pub spec fn as_copied(charter: Charter, holes: [Int], step: Int) -> Clause {
+  terse = Clause { ..charter.clauses[step], heading: none }
+  target = charter.markers[(step + 1) % charter.markers.size]
+  loses_its_heading = terse.via is :along(_)
+    and not holes.has(step)
+    and means_only(terse, charter.land, charter.corners[step], target)
+    and if step > 0 and holes.has(step - 1) { settles_a_hole(charter, step - 1, terse) }
+
+  if loses_its_heading { terse } else { charter.clauses[step] }
+}
+
 // Whether the clause fits anything from this place.
 pub spec fn leads_on(clause: Clause, land: Land, from: Point) -> Bool {
   any landmark in land.landmarks {

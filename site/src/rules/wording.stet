@@ -10,6 +10,9 @@ pub type Wording = whole(Text) | holed(before: Text) | filled(before: Text, adde
 pub fn wording_of(charter: Charter, holes: [Int], step: Int, help: Help) -> Wording {
   claim (result is :whole(_)) == not holes.has(step)
   claim (result is :holed(_)) == (holes.has(step) and help == :unaided)
+  claim if result is :whole(words) {
+    words == charter.sentence_for(copied_clause(charter, holes, step), step)
+  }
 
   if not holes.has(step) {
     return :whole(charter.sentence_for(copied_clause(charter, holes, step), step))
