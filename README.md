@@ -12,7 +12,7 @@ It's a page of HTML and SVG, written in Stet. Stet's pages are experimental, and
 
 ## Open question
 
-**Should every clause that runs along a way lose its heading?** That was asked for, but some would then have two answers, so [those keep it](#along-a-way). Dropping theirs too would take other words to tell the answers apart, such as "upstream" or "the nearer", or a change to the land or the holes.
+**Should every clause that runs along a way lose its heading?** That was asked for, but some would then have two answers, so [those keep it](#along-a-way). Of the 27,078 that had a heading, 5,162 keep it in both copies, which is about one in five. Another 414 keep it in the worn copy, for the sake of the hole before them. Dropping theirs too would take other words to tell the answers apart, such as "upstream" or "the nearer", or a change to the land or the holes.
 
 ## Playing
 
@@ -62,7 +62,7 @@ The brief leaves two things open. Here, *within sight* means 330 yards, whatever
 The generator only proposes a route and its wording. A check then accepts or refuses them, each time that a parish is made, and the generator tries again. What's proved is that no charter can exist that breaks rule 1 or 3. That the generator always finds one is tested, on all 9,999 parishes.
 
 **1. Each clause fits exactly one landmark within sight of the previous one.**
-- Proved: a clause can be read as the next marker and as no other landmark. The same is true after the land has aged, going only by what stands there today. rules/reading.stet says what "read as" means, and shares no code with the check:
+- Proved: a clause, as it stands in either copy with or without its heading, can be read as the next marker and as no other landmark. Empty holes have their own rule, below. Both hold after the land has aged, going only by what stands there today. rules/reading.stet says what "read as" means, and shares no code with the check:
   - The landmark is of the kind that's named, within 330 yards, and not underfoot.
   - A heading takes in everything within 67 degrees of it, and nothing that's 68 or more off.
   - "On" a way means that the way passes through the landmark. "Along" it means that one and the same way passes through both ends of the step.
@@ -82,8 +82,12 @@ The generator only proposes a route and its wording. A check then accepts or ref
 - Only tested, on one parish: that the ending draws that loop and hers, and names the markers in order. That the labels are large enough and uncovered is tested on three parishes and five sizes of screen.
 
 **Exactly one circuit fits a worn copy, and it's the true one.**
-- Proved: a clause has a hole just when the rule above gives it one, and a fair copy has none. Of all the circuits from the first marker, by anything that stands today, the true one fits the worn copy and no other does. rules/reading.stet says what a hole could mean, and again shares no code with what finds the holes.
+- Proved: a clause has a hole just when the rule above gives it one, and a fair copy has none. Of all the circuits from the first marker, by anything that stands today, the true one fits the worn copy, with its headings left out, and no other does. rules/reading.stet says what a hole could mean, and again shares no code with what finds the holes.
 - Only tested, on all 9,999 parishes: the number of holes, and that a separate reader who tries every guess at the printed sentences is left with the true circuit alone.
+
+**A clause along a way has no heading, unless it needs one.**
+- Proved: a copy leaves out the heading just as [Along a way](#along-a-way) says, and changes nothing else in a clause. The clause after a hole still rules out every wrong guess.
+- Only tested: that the printed sentences agree, by a separate reader on both copies of all 9,999 parishes. That the banner, the charter and the ending show those sentences is tested on some.
 
 **Nothing on the page says what a hole took,** until the shepherd helps with it or the walk ends.
 - Proved: a hole stays empty just until there has been help with its clause. Its wording then goes only by its place in the charter and its heading, whatever its marker and its way.
@@ -94,7 +98,7 @@ The generator only proposes a route and its wording. A check then accepts or ref
 - Proved: in no year is a feature shown as a trace that's too early by the code's table, and an old landmark's date moves only if it was too early.
 - Only tested: that the table has those years, and that the moved dates are spread over their spans, on all 9,999 parishes. That the slider draws each year by this rule is tested on three.
 
-**A number always gives the same parish.** Links and saved walks depend on this. It's only tested, against fingerprints of all 9,999 parishes in making/gazetteer.tests. Those cover the land and the clauses, but not their wording. They're still the first published ones, taken with each date as it was drawn, and the moved dates have a fingerprint of their own. The gate makes them with native code, and `stet test --js site/src/making/gazetteer.tests` makes them with the page's JavaScript.
+**A number always gives the same parish.** Links and saved walks depend on this. It's only tested, against fingerprints of all 9,999 parishes in making/gazetteer.tests. Those cover the land and the scribe's clauses, but not their wording or the headings that a copy leaves out. They're still the first published ones, taken with each date as it was drawn, and the moved dates have a fingerprint of their own. The gate makes them with native code, and `stet test --js site/src/making/gazetteer.tests` makes them with the page's JavaScript.
 
 **The page doesn't give the answer away.** It's proved that the list of what's in sight has every feature within 330 yards and no other, in an order that goes only by where they stand. It's also proved that the rule for fading leaves in full colour just those features and her last mark. That the page shows that list, fades things by that rule, and treats a right mark like a wrong one, is only tested, on some parishes.
 
@@ -116,7 +120,7 @@ The acres, walking, the browser's storage, the guard against a double tap, what 
 
 | In site/src | What's there |
 |-|-|
-| rules/ | The rules and their claims. Start with reading.stet, charter.stet and bounds.stet. holes.stet has the worn copy's. |
+| rules/ | The rules and their claims. Start with reading.stet, charter.stet and bounds.stet. holes.stet has the worn copy's, and copying.stet says which headings are left out. |
 | making/ | The generator. parish.stet calls the rest in order. |
 | pictures/ | A picture for each landmark and trace, as data. |
 | drawing/ | The map. |
