@@ -59,15 +59,21 @@ Each charter has a **fair copy** and a harder **worn copy**, at an address such 
 
 The brief leaves two things open. Here, *within sight* means 330 yards, whatever is in between. A heading is read generously, so "north" has to rule out rivals to the north-east and north-west too.
 
+Some gaps are shared by all the proofs below:
+- They take a way to be a list of places, and not the line that's drawn. A stone bridge may stand on the line of the ditch or the salt way and not be on its list.
+- They cover what a clause means, and not its English.
+- They cover the rules, and not whether the page gives those rules the right values or shows their answers.
+- They don't rule out a panic.
+
 The generator only proposes a route and its wording. A check then accepts or refuses them, each time that a parish is made, and the generator tries again. What's proved is that no charter can exist that breaks rule 1 or 3. That the generator always finds one is tested, on all 9,999 parishes.
 
 **1. Each clause fits exactly one landmark within sight of the previous one.**
-- Proved: a clause, as it stands in either copy with or without its heading, can be read as the next marker and as no other landmark. Empty holes have their own rule, below. Both hold after the land has aged, going only by what stands there today. rules/reading.stet says what "read as" means, and shares no code with the check:
+- Proved: in either copy, a clause can be read as the next marker and as nothing else that stands today. Empty holes have their own rule, below. rules/reading.stet says what "read as" means, and shares no code with the check:
   - The landmark is of the kind that's named, within 330 yards, and not underfoot.
   - A heading takes in everything within 67 degrees of it, and nothing that's 68 or more off.
   - "On" a way means that the way passes through the landmark. "Along" it means that one and the same way passes through both ends of the step.
-- The proof stops at a clause as data, and a way as a list of places.
-- Only tested: that the English says what the clause means, and that no rival seems to stand on the line of the ditch or the salt way that's named. Both are tried on all 9,999 parishes, the first by a separate reader that follows the printed sentences. That each way is drawn and named along its own course is tested on one parish, and that two which share a stretch are named on either side of it, on all of them.
+- Only tested, on all 9,999 parishes: that a separate reader can follow the printed sentences, that no other landmark of the clause's kind seems to stand on the ditch or the salt way that it names, and that two ways which share a stretch are named on either side of it.
+- Only tested, on one parish: that each way is drawn and named along its own course.
 
 **2. Every vanished marker leaves a recognizable trace.**
 - Proved: every old landmark leaves a trace in the very same place, the trace stands for that kind of landmark and no other, and nothing modern stands for any.
@@ -82,7 +88,8 @@ The generator only proposes a route and its wording. A check then accepts or ref
 - Only tested, on one parish: that the ending draws that loop and hers, and names the markers in order. That the labels are large enough and uncovered is tested on three parishes and five sizes of screen.
 
 **Exactly one circuit fits a worn copy, and it's the true one.**
-- Proved: a clause has a hole just when the rule above gives it one, and a fair copy has none. Of all the circuits from the first marker, by anything that stands today, the true one fits the worn copy, with its headings left out, and no other does. rules/reading.stet says what a hole could mean, and again shares no code with what finds the holes.
+- Proved: a clause has a hole just when [The worn copy](#the-worn-copy) says, and a fair copy has none. Going by each way's list of places, the true circuit fits the worn copy, and no other from the first marker does. rules/reading.stet says what a hole could mean, and shares no code with what finds the holes.
+- Neither proved nor tested: that this holds going by the map. In a few parishes it doesn't, since the ditch or the salt way is drawn through a bridge that's a wrong guess. [REVIEWS.md](REVIEWS.md) lists them.
 - Only tested, on all 9,999 parishes: the number of holes, and that a separate reader who tries every guess at the printed sentences is left with the true circuit alone.
 
 **A clause along a way has no heading, unless it needs one.**
@@ -90,7 +97,7 @@ The generator only proposes a route and its wording. A check then accepts or ref
 - Only tested: that the printed sentences agree, by a separate reader on both copies of all 9,999 parishes. That the banner, the charter and the ending show those sentences is tested on some.
 
 **Nothing on the page says what a hole took,** until the shepherd helps with it or the walk ends.
-- Proved: a hole stays empty just until there has been help with its clause. Its wording then goes only by its place in the charter and its heading, whatever its marker and its way.
+- Proved: a hole stays empty just until there has been help with its clause. While it's empty, its wording depends only on its place in the charter and its heading.
 - Only tested, on one parish: that the page shows that wording, that no other text or label names what was lost, that the holes are one size, and that things are drawn in order of place, so that the markup doesn't pick out the markers.
 - The page makes each parish for itself, so someone who reads its code or its saved walks could still cheat.
 
@@ -107,12 +114,14 @@ These are proved of the walk too:
 - Nothing is beaten twice, apart from the start when the circuit closes. Taking back removes just the last mark, and a finished walk's marks can't change.
 - The score is the number of markers that she beat in their turn. The mistake that the shepherd finds is her first.
 - The holes read unaided are those whose marker she beat in its turn, with no help on that clause.
-- The sketch map's frame takes in all the places that it's given, and the ring round her last mark. That it's no larger than it needs to be is only tested.
-- Whatever marks were saved, a walk that's taken up again starts at the first marker and names only features that exist. That it's the very walk that was saved is only tested.
-- Saving a walk leaves those in other parishes, and in the other copy, alone, apart from the oldest when there are more than twenty. Just opening a parish drops none. Reopening one puts its saved walk last in the diary, unchanged. That each way of coming back does so, and that old links and saved walks open the fair copy, is only tested. Telling a walk from a parish that's only been opened is tested, and not proved.
-- No button or key gives up a walk, or starts it again, without asking. This one relies on Stet's experimental model of a page.
+- The sketch map's frame takes in the ring round her last mark, and every place that the page asks for. That those are her steps and marks, and that it's no larger than it needs to be, is only tested. The church may be off its edge.
+- No button or key gives up a walk, or starts it again, without asking. The proof doesn't say that the walk is still the one that she was asked about, and another tab can change it meanwhile. It relies on Stet's experimental model of a page.
 
-The proofs are about calls that return, and don't rule out a panic. No claim says that the page passes these rules the right values.
+**The browser keeps her last twenty walks, and just opening a parish drops none.**
+- Proved: saving a walk leaves every other alone, apart from the oldest when there are more than twenty.
+- Proved: opening a walk makes it the latest, and drops no other so long as there are fewer than twenty others. Opening a new parish with all twenty saved isn't proved, or tested on the page.
+- Proved: whatever was saved, a walk that's taken up again starts at the first marker and names only features that exist.
+- Only tested: that a walk comes back just as it was saved, that each way of coming back makes it the latest, that old links and saved walks open the fair copy, and that a walk is told from a parish that's only been opened.
 
 The acres, walking, the browser's storage, the guard against a double tap, what the shepherd says and does, and everything that the page shows are only tested. Acres are measured in plots of five yards square, and rounded. On generated walks they're within an acre of a second way of measuring. slow/colours.py checks in screenshots that water is blue and that one faded bridge is pale all over, and nothing checks the other colours.
 
