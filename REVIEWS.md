@@ -32,3 +32,40 @@ In 4147, 6016 and 7555 the bridge leads on to a wrong landmark, and in the rest 
 - **The built page, in Chromium:** a whole worn walk, the ending and its slider, the wording in the ticket's cases 1, 3 and 4, and a phone's first screen. Also odd addresses and parish numbers, keys held as buttons and dialogs come and go, and a pointer let go off the map.
 - **Saved walks:** two tabs in one walk, Back with a question open, Back from another page, a damaged save, a full twenty and then one more, and a reload in mid-stride, which loses only the steps that README.md says.
 - **The claims that README.md leans on.** A slip was planted in a scratch copy, so that opening a new parish wiped all the walks once there were twenty. The diary's claims were still proved, and diary.tests and visit.tests passed. The committed page keeps all twenty.
+
+## 2027-01-08, a second look, of commit a105c06
+
+One more bug was found. It does the same harm as the one above, which is still open, but with a brook and no bridge.
+
+### Bug: a dry landmark can stand in a brook, and then a hole has two answers
+
+**Input.** Open `?parish=5661&copy=worn`. The banner has "Then north-east to [words lost]." and below it "From there north-east along the Alder Brook to the ford." Beat "A split pollard, 145 yards east". Arlebrook is drawn under that willow, and leads on from it to "A footbridge on Arlebrook, 279 yards north". Beat that too, and give up.
+
+**The right answer.** README.md says that exactly one circuit fits a worn copy, and that a heading takes in the points on either side of it. The willow is an old landmark, in sight and on that heading, and the next clause leads on from it along the brook that she can see. So either it shouldn't pass the test that How to play gives her, or it shouldn't be marked wrong. README.md owns up only to stone bridges on the ditch and the salt way.
+
+**What it did.** The ending says "You beat “A split pollard”, 119 yards off", since it wanted the mill, further along the same brook. The shepherd says "You went wrong at clause 1." The footbridge is right either way, so no later clause warns her. Her only hint is that the list doesn't put the pollard "on Arlebrook".
+
+**Others.** These two were seen on the page too, and the shepherd faults each:
+- **Hole 3 of parish 8102.** "Some stone steps" stand in Wimborne, which leads on to the true next marker.
+- **Hole 9 of parish 624.** "A clump of pines" stands in Ottery, which leads on to the wrong stone bridge.
+
+By measurement, those three are within 15 yards of the middle of the brook, and ten more are within 40:
+
+| Parish | 5269 | 1440 | 5460 | 964 | 9023 | 2859 | 7775 | 9510 | 3559 | 2737 |
+|-|-|-|-|-|-|-|-|-|-|-|
+| Hole | 12 | 5 | 9 | 1 | 11 | 4 | 4 | 2 | 3 | 1 |
+| Yards | 21 | 23 | 23 | 33 | 33 | 34 | 36 | 36 | 37 | 38 |
+
+At 23 yards, in parish 1440, the orchard's picture still overlaps the water.
+
+### For the owner to decide
+
+- **Should a dry thing ever stand in a brook?** In 75 parishes one is within 15 yards of the middle, in both copies. Parish 21 has a survey pillar in midstream, whose "knoll can be seen for miles", and a brook runs through the inn in parish 5371. Apart from the holes above it only looks odd, and the ticket says that every parish keeps its land.
+- **How short a phone should it fit?** In a window of 320 by 454, with the shepherd's advice showing, the banner hides the walker and a close look covers half of Have him lead. Nothing overlapped at 360 by 560.
+
+### What was tried
+
+- **All 9,999 parishes, measured against the lines that are drawn,** with the brooks' bends: wrong guesses at holes, dry things in the water, a way that doubles back or brushes a marker, and a way that's hidden under a lane or a brook. This also found the same 24 bridges as the first review.
+- **The released page, in Chromium:** served from a folder, with Copy a link, and in dark mode and forced colours. Also typed parish numbers, a shortcut under a dialog, Enter held on a button, a double click on the shepherd, Back in mid-stride, and giving up while he leads.
+- **Screens:** the walk by touch in nine sizes of phone window, with advice and a close look both showing. The ending's acres, and its labels in four sizes, for 80 parishes that include the widest and the tallest.
+- **Storage:** twenty walks with the longest tracks, and storage that's full or blocked. The notice about that can cover a button until it's dismissed, and then she can walk on.
