@@ -194,3 +194,19 @@ test "every hole is the same size, and is read aloud without its brackets" {
   expect tab.texts(css(".banner .hole")) == ["[words lost]"]
   expect tab.texts(css(".banner .hole [aria-hidden=true]")) == ["[", "]"]
 }
+
+// A stone bridge, 161 yards north, isn't on the ditch's list of places, but is on its line.
+test "there's no hole where the ditch is drawn through a wrong guess" {
+  set_time_limit(90s)
+  tab = open_worn(9001)
+  expect empty_holes(tab) == [3, 10, 12]
+  expect banner(tab) == ["Then along the ditch to the spring."]
+}
+
+// A split pollard, 145 yards east, stands in the Alder Brook.
+test "there's no hole where a wrong guess stands in the brook that the next clause follows" {
+  set_time_limit(90s)
+  tab = open_worn(5661)
+  expect empty_holes(tab) == [3, 8, 11]
+  expect clauses(tab)[1] == "Then north-east to the mill on the Alder Brook."
+}
