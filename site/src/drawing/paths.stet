@@ -1,5 +1,6 @@
 // Turns places into SVG's path data. One unit of a drawing is one yard.
 import ../rules/land { Way }
+import ../rules/lines { Curve, stretches_of }
 import ../rules/point { Point }
 
 pub fn pair(at: Point) -> Text { "{at.x},{at.y}" }
@@ -24,23 +25,12 @@ pub fn smooth(places: [Point]) -> Text {
   path
 }
 
-// A way's stretches from place to place. Each is drawn eastward, so that its name is upright.
+// A way's stretches from place to place.
 pub fn stretches(way: Way) -> List<Text> {
-  List.filled_by(way.through.size - 1, index => {
-    ends = way.through[index..index + 2].sorted_by(at => at.x)
-    if way.course is :brook(_) { meander(ends[0], ends[1]) } else { straight(ends[0], ends[1]) }
-  })
+  stretches_of(way).map(curves => "M{pair(curves[0].from)} {curves.map(onward).join(" ")}")
 }
 
-// One reach of a brook. It runs due north or south at both ends, so that a bridge or a mill can be
-// drawn the same way wherever it stands.
-fn meander(from: Point, to: Point) -> Text {
-  if (to.x - from.x).abs() > 70 { return "M{pair(from)}{bend(from, to)}" }
-  bulge = from.toward(to, 0.5).moved(if (from.y + to.y) % 2 == 0 { 17 } else { -17 }, 0)
-  "M{pair(from)}{bend(from, bulge)}{bend(bulge, to)}"
-}
-
-fn bend(from: Point, to: Point) -> Text {
-  half = (to.y - from.y) / 2
-  " C{pairs([from.moved(0, half), to.moved(0, -half), to])}"
+fn onward(curve: Curve) -> Text {
+  if curve.is_straight() { return "L{pair(curve.to)}" }
+  "C{pairs([curve.leaving, curve.arriving, curve.to])}"
 }
