@@ -41,7 +41,9 @@ A clause that runs **along** a brook, the ditch or the salt way gives no heading
 Each charter has a **fair copy** and a harder **worn copy**, at an address such as `?parish=2&copy=worn`. Any other value of `copy`, or none, means the fair one. The land and the true bounds are the same.
 
 - A **hole** takes a marker's name and any way, and leaves any heading: "Thence south-east to [words lost]." It could mean any old landmark, beaten or not, that's in sight of the previous marker and on that heading. Modern things never count.
-- Going from the first clause, one gets a hole just when it isn't the closing clause, the one before has no hole, the hole could mean two or more landmarks, and the next clause fits something from the true marker and nothing from the others. For this, the closing clause means any landmark of its kind, with its heading and its way. This goes by the clauses as the scribe wrote them, so leaving out a heading never moves a hole. A worn copy with no holes says "The mice have spared this one."
+- Going from the first clause, one gets a hole just when it isn't the closing clause, the one before has no hole, the hole could mean two or more landmarks, and the next clause fits something from the true marker and nothing from the others. For this, the closing clause means any landmark of its kind, with its heading and its way. This goes by the clauses as the scribe wrote them and by each way's list of places, so leaving out a heading never moves a hole.
+- Then the map takes some of those holes away. A thing counts as on a way when it's **within 40 yards** of the middle of the line that's drawn, bends included. If the next clause, as it would be printed below the hole, then leads from a wrong guess to anything, the hole goes, and both clauses read as in the fair copy. That takes away 38, such as the first in parish 9001, and no hole is added or moved in their place.
+- A worn copy with no holes says "The mice have spared this one."
 - At an empty hole the banner shows the next clause too. Beat a guess, look round and take it back, which costs nothing and never fills the hole. Any help from the shepherd with that clause, even a faulted mark, fills it in for the rest of that walk.
 - The ending says which copy you walked. If it has holes, it counts those whose marker you found with no help on that clause, and gives each one's whole clause. A fair ending offers **Try a worn charter**, in another parish.
 - **Parishes** offers both copies for Go and Pick one for me, starting at the one that's open. Copy a link and Walk another parish keep the copy that's open.
@@ -60,7 +62,7 @@ Each charter has a **fair copy** and a harder **worn copy**, at an address such 
 The brief leaves two things open. Here, *within sight* means 330 yards, whatever is in between. A heading is read generously, so "north" has to rule out rivals to the north-east and north-west too.
 
 Some gaps are shared by all the proofs below:
-- They take a way to be a list of places, and not the line that's drawn. A stone bridge may stand on the line of the ditch or the salt way and not be on its list.
+- They take a way to be a list of places, and not the line that's drawn, except where they say "by the map". The measuring of those 40 yards is only tested, and the claims share it with the code.
 - They cover what a clause means, and not its English.
 - They cover the rules, and not whether the page gives those rules the right values or shows their answers.
 - They don't rule out a panic.
@@ -72,7 +74,7 @@ The generator only proposes a route and its wording. A check then accepts or ref
   - The landmark is of the kind that's named, within 330 yards, and not underfoot.
   - A heading takes in everything within 67 degrees of it, and nothing that's 68 or more off.
   - "On" a way means that the way passes through the landmark. "Along" it means that one and the same way passes through both ends of the step.
-- Only tested, on all 9,999 parishes: that a separate reader can follow the printed sentences, that no other landmark of the clause's kind seems to stand on the ditch or the salt way that it names, and that two ways which share a stretch are named on either side of it.
+- Only tested, on all 9,999 parishes: that a separate reader can follow the printed sentences by the lines that are drawn, that no other landmark of the clause's kind seems to stand on the ditch or the salt way that it names, and that two ways which share a stretch are named on either side of it.
 - Only tested, on one parish: that each way is drawn and named along its own course.
 
 **2. Every vanished marker leaves a recognizable trace.**
@@ -89,8 +91,8 @@ The generator only proposes a route and its wording. A check then accepts or ref
 
 **Exactly one circuit fits a worn copy, and it's the true one.**
 - Proved: a clause has a hole just when [The worn copy](#the-worn-copy) says, and a fair copy has none. Going by each way's list of places, the true circuit fits the worn copy, and no other from the first marker does. rules/reading.stet says what a hole could mean, and shares no code with what finds the holes.
-- Neither proved nor tested: that this holds going by the map. In a few parishes it doesn't, since the ditch or the salt way is drawn through a bridge that's a wrong guess. [REVIEWS.md](REVIEWS.md) lists them.
-- Only tested, on all 9,999 parishes: the number of holes, and that a separate reader who tries every guess at the printed sentences is left with the true circuit alone.
+- Proved: going by the map, the clause that's printed after a hole leads nowhere from any wrong guess.
+- Only tested, on all 9,999 parishes: the number of holes, and that just the true circuit fits by the map. A separate reader tries every guess at the printed sentences, and does its own measuring, from the paths that are drawn.
 
 **A clause along a way has no heading, unless it needs one.**
 - Proved: a copy leaves out the heading just as [Along a way](#along-a-way) says, and changes nothing else in a clause. The clause after a hole still rules out every wrong guess.

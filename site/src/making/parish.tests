@@ -186,7 +186,7 @@ test "in every parish, a clause along a way has a heading just where the reader 
   }
 
   expect fair == Headings { left_out: 21_916, for_a_rival: 5162 }
-  expect worn == Headings { left_out: 16_998, for_a_rival: 4075, for_a_hole: 414 }
+  expect worn == Headings { left_out: 17_002, for_a_rival: 4075, for_a_hole: 413 }
 }
 
 test "a parish's features suit their places and their dates" (number: ParishNumber) {

@@ -1,8 +1,9 @@
 // One step of a charter, and which landmarks it could be taken to mean.
 import ./heading { Heading }
 import ./land { Course, Kind, Landmark, Way }
+import ./lines { seems_on }
 import ./point { Point, sight }
-import ./reading { could_be_read_as }
+import ./reading { could_be_read_as, could_be_read_by_map }
 
 // `along` a course says that both ends of the step are on it, and `on` only that its far end is.
 pub type Via = anywhere | along(Course) | on(Course)
@@ -37,6 +38,22 @@ pub fn Clause.fits(self, from: Point, landmark: Landmark, ways: [Way]) -> Bool {
 
 fn joins(ways: [Way], course: Course, one: Point, other: Point) -> Bool {
   ways.any(way => way.course == course and way.through.has(one) and way.through.has(other))
+}
+
+// Like `fits`, for someone who goes by the line that's drawn and not by a way's list of places.
+pub fn Clause.seems_to_fit(self, from: Point, landmark: Landmark, ways: [Way]) -> Bool {
+  claim result == could_be_read_by_map(self, from, landmark, ways)
+
+  if not Clause { ..self, via: :anywhere }.fits(from, landmark, ways) { return false }
+  match @via {
+    :anywhere => true
+    :along(course) => seems_to_join(ways, course, from, landmark.at)
+    :on(course) => seems_to_join(ways, course, landmark.at, landmark.at)
+  }
+}
+
+fn seems_to_join(ways: [Way], course: Course, one: Point, other: Point) -> Bool {
+  ways.any(way => way.course == course and seems_on(way, one) and seems_on(way, other))
 }
 
 // The clause as it's written, such as "north along the ditch to the old thorn".

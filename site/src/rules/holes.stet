@@ -2,9 +2,13 @@
 import ./bounds { Bounds, reads_only_one_way }
 import ./charter { Charter }
 import ./clause { Clause, is_in_sight }
+import ./copying { copied_clause }
 import ./heading { Heading }
 import ./point { Point }
-import ./reading { as_copied, could_go, deserves_a_hole, hole_could_mean, leads_on, settles_a_hole }
+import ./reading {
+  as_copied, could_go, deserves_a_hole, hole_could_mean, leads_on, rewards_a_wrong_guess,
+  settles_a_hole,
+}
 
 // Which copy of a charter it is. `copy` is one of Stet's own words.
 pub type Edition = fair | worn
@@ -13,13 +17,35 @@ pub type Edition = fair | worn
 pub fn holes_in(charter: Charter, edition: Edition) -> List<Int> {
   claim every step in result { 0 <= step < charter.clauses.size - 1 }
   claim every index in 1..result.size { result[index - 1] < result[index] }
+  spec proposed = proposed_holes(charter)
   claim every step in 0..charter.clauses.size - 1 {
     result.has(step)
-      == (edition == :worn and not result.has(step - 1) and deserves_a_hole(charter, step))
+      == (edition == :worn
+        and proposed.has(step)
+        and not rewards_a_wrong_guess(charter, step, as_copied(charter, proposed, step + 1)))
+  }
+
+  // The harm to rule out is a guess that passes her test, by the words and the map that she's
+  // shown, and is then marked wrong.
+  claim every step in result {
+    not rewards_a_wrong_guess(charter, step, as_copied(charter, result, step + 1))
+  }
+
+  if edition == :fair { return [] }
+  holes = proposed_holes(charter)
+  holes.filter(step => not misleads(charter, step, copied_clause(charter, holes, step + 1)))
+}
+
+// Where holes would be if a way were just its list of places. The map only takes some of these
+// away, so that a worn copy that has been sent or saved never gains a hole.
+fn proposed_holes(charter: Charter) -> List<Int> {
+  claim every step in result { 0 <= step < charter.clauses.size - 1 }
+  claim every index in 1..result.size { result[index - 1] < result[index] }
+  claim every step in 0..charter.clauses.size - 1 {
+    result.has(step) == (not result.has(step - 1) and deserves_a_hole(charter, step))
   }
 
   var holes = List<Int>()
-  if edition == :fair { return holes }
   for step in 0..charter.clauses.size - 1 {
     invariant every hole in holes { 0 <= hole < step }
     invariant every earlier in 0..step {
@@ -62,6 +88,23 @@ pub fn can_be_worked_out(charter: Charter, step: Int, next: Clause) -> Bool {
   }
 
   has_rival
+}
+
+// Whether, going by the map, the next clause would lead on from a wrong guess at a hole here.
+fn misleads(charter: Charter, step: Int, next: Clause) -> Bool {
+  require 0 <= step < charter.clauses.size - 1
+  claim result == rewards_a_wrong_guess(charter, step, next)
+
+  land = charter.land
+  for id, guess in land.landmarks {
+    if id != charter.target(step)
+        and could_fill(charter.clauses[step], charter.corners[step], guess.at)
+        and land.landmarks.any(onward => next.seems_to_fit(guess.at, onward, land.ways)) {
+      return true
+    }
+  }
+
+  false
 }
 
 fn could_fill(clause: Clause, from: Point, place: Point) -> Bool {

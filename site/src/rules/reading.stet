@@ -1,10 +1,12 @@
 // What a clause means, in plain geometry. None of this runs. The code that judges a clause is
-// proved to agree with it, so it mustn't call that code or share a helper with it.
+// proved to agree with it, so it mustn't call that code or share a helper with it. The one exception
+// is `seems_on`, which measures from a drawn line and is only tested.
 import ./aging { Feature }
 import ./charter { Charter }
 import ./clause { Clause }
 import ./heading { Heading }
 import ./land { Course, Kind, Land, Landmark, Way }
+import ./lines { seems_on }
 import ./point { Point }
 
 // Whether someone at `from` could take the clause to mean a landmark of this kind at `place`.
@@ -84,6 +86,29 @@ pub spec fn settles_a_hole(charter: Charter, step: Int, next: Clause) -> Bool {
       leads_on(next, land, land.landmarks[id].at) == (id == truth)
     }
   }
+}
+
+// Whether, going by the map, `next` leads on from a wrong guess at a hole in this clause.
+pub spec fn rewards_a_wrong_guess(charter: Charter, step: Int, next: Clause) -> Bool {
+  land = charter.land
+  any id in 0..land.landmarks.size {
+    id != charter.markers[step + 1]
+      and hole_could_mean(charter.clauses[step].heading, charter.corners[step], land.landmarks[id].at)
+      and any onward in land.landmarks {
+        could_be_read_by_map(next, land.landmarks[id].at, onward, land.ways)
+      }
+  }
+}
+
+// A way's line may be drawn through a place that isn't on its list, and she sees only the line.
+pub spec fn could_be_read_by_map(clause: Clause, from: Point, to: Landmark, ways: [Way]) -> Bool {
+  could_be_read_as(Clause { ..clause, via: :anywhere }, from, to.kind, to.at, ways)
+    and match clause.via {
+      :anywhere => true
+      :along(course) =>
+        any way in ways { way.course == course and seems_on(way, from) and seems_on(way, to.at) }
+      :on(course) => any way in ways { way.course == course and seems_on(way, to.at) }
+    }
 }
 
 // A clause loses its heading just if it runs along a way, has no hole, and can do without one.

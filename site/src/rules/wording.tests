@@ -55,3 +55,9 @@ test "a heading that rules out a wrong guess at a hole stays in the worn copy al
   expect unaided(62, :worn, 4) == :whole("And on north along the ditch to the holy cross.")
   expect unaided(62, :fair, 4) == :whole("And on along the ditch to the holy cross.")
 }
+
+test "where a hole has gone, its clause and the next read as in the fair copy" {
+  expect unaided(624, :worn, 9) == :whole("Then north-west to the mill on the Otter Stream.")
+  expect unaided(7775, :worn, 4) == :whole("And on to the fish weir on the Hart's Bourne.")
+  expect unaided(7775, :worn, 5) == :whole("Then along the Hart's Bourne to the mill.")
+}

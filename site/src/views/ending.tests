@@ -273,3 +273,18 @@ test "a fair ending has no holes, and offers another parish's worn copy" {
   expect tab.address().ends_with("&copy=worn") and tab.address() != "/?parish=2&copy=worn"
   expect tab.count(css(".clauses .hole")) > 0
 }
+
+// She beat the iron pump and the orchard, when clause 1 still had a hole.
+test "a walk that was saved before a hole went keeps its marks, and the ending doesn't count that hole" {
+  set_time_limit(90s)
+  tab = open_worn(2)
+  entry = `"parish":9001,"edition":"worn","marks":[0,1,2],"help":[],"is_over":false,"track":[]`
+  tab.store(:local, "walks", `{"entries":[{` + entry + `}]}`)
+  tab.visit("/?parish=9001&copy=worn")
+  expect tab.texts(css(".gloss"))[1..] == ["An iron pump", "An orchard"]
+  expect tab.texts(css(".progress")) == ["Clause 3 of 14"]
+  give_up(tab)
+  expect tally_in(tab)[..2] == ["2 of 13 markers found", "0 of 3 holes read unaided"]
+  expect tab.texts(css(".grant"))[0].ends_with(" has 142 acres.")
+  expect tab.count(css(".was-hole")) == 3
+}
