@@ -10,10 +10,6 @@ It's a page of HTML and SVG, written in Stet. Stet's pages are experimental, and
     slow/colours.py     # needs Python, and the gate doesn't run it
     stet release        # writes the site to site/dist
 
-## Open question
-
-**Should every clause that runs along a way lose its heading?** That was asked for, but some would then have two answers, so [those keep it](#along-a-way). Of the 27,078 that had a heading, 5,162 keep it in both copies, which is about one in five. Another 414 keep it in the worn copy, for the sake of the hole before them. Dropping theirs too would take other words to tell the answers apart, such as "upstream" or "the nearer", or a change to the land or the holes.
-
 ## Playing
 
 - Tap or hold on the map to walk, or use the arrow keys or WASD. On another keyboard layout, the keys in WASD's places walk and do nothing else. Hedges and brooks don't stop you. The list under the charter gives what's in sight in words, and takes you there.
@@ -26,7 +22,7 @@ The sketch map lies in a corner, and is fitted to where you've been and the ring
 
 On a phone the last map shows each marker's number, which goes with the list below it, and adds the names when you zoom in.
 
-There are 9,999 parishes, each with 11 to 14 markers and an address such as `?parish=2` to send to a friend. The browser keeps your last twenty walks, and a parish that you've only opened isn't one of them. A first visit picks a parish at random, and after that the bare address opens the one that you last opened or moved in, however you got there. Reopening a walk makes it your latest, and changes nothing in it. Two tabs in the same copy of one parish share a walk, and steps are saved each time that you stop.
+There are 9,999 parishes, each with 11 to 14 markers and an address such as `?parish=2` to send to a friend. The browser keeps your last twenty walks, and a parish that you've only opened isn't one of them, though one step makes it so. A first visit picks a parish at random, and after that the bare address opens the one that you last opened or moved in, however you got there. Reopening a walk makes it your latest, and changes nothing in it. Two tabs in the same copy of one parish share a walk, and steps are saved each time that you stop.
 
 ### Along a way
 
@@ -53,6 +49,7 @@ Each charter has a **fair copy** and a harder **worn copy**, at an address such 
 ## Limits
 
 - The true bounds and the acres go straight from marker to marker, even where a clause follows a brook's bends.
+- A dry thing may stand in a brook, as a survey pillar does in parish 21, since the land mustn't move.
 - A reload in mid-stride loses the steps since you last stopped.
 - A tab that has been open since before there were worn copies takes every walk for a fair one, and would save them so. Reload it before walking in it.
 - B, U and H need a Latin keyboard layout. Their buttons work on any.
