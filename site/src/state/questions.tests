@@ -1,5 +1,5 @@
-import test_tabs { BrowserTab, css, role }
-import ../playing { answers, beat_each, give_up, open_bramstow }
+import test_tabs { BrowserTab, css, open_blank_tab, role, wait }
+import ../playing { answers, beat_each, give_up, open_bramstow, wait_until_still }
 
 with test_tabs
 
@@ -25,4 +25,138 @@ test "a question goes once another tab has changed its walk" {
   second.click("Take back")
   expect not is_asking(first)
   expect progress(first) == ["Clause 2 of 13"] and progress(second) == ["Clause 2 of 13"]
+}
+
+// She has beaten the iron basket, and stands beside the split pollard.
+fn open_midway() -> BrowserTab {
+  tab = open_blank_tab()
+  tab.store(:local, "welcomed", "true")
+  entry = `"parish":2,"marks":[0,1],"help":[],"is_over":false,"track":[{"x":1289,"y":792}]`
+  tab.store(:local, "walks", `{"entries":[{` + entry + `}]}`)
+  tab.visit("/?parish=2")
+  tab
+}
+
+fn open_beside(first: BrowserTab, browser: Str) -> BrowserTab {
+  tab = open_blank_tab(browser: browser)
+  for name in ["welcomed", "told_of_holes"] { tab.store(:local, name, "true") }
+  tab.store(:local, "walks", first.stored(:local, "walks"))
+  tab.visit("/?parish=2")
+  tab.set_frame_rate(10)
+  tab
+}
+
+fn has_ended(tab: BrowserTab) -> Bool { tab.count(css(".tally")) == 1 }
+
+fn start_afresh(tab: BrowserTab) {
+  if not has_ended(tab) { give_up(tab) }
+  tab.click("Walk it again")
+  tab.click("Start again")
+}
+
+// All that she can do in another tab, once she has opened the same walk there.
+table Deed                | changes_the_walk: Bool {
+  nothing                 | false
+  move_in_another_parish  | false
+  move_in_the_other_copy  | false
+  step                    | true
+  ask                     | true
+  beat                    | true
+  take_back               | true
+  give_up                 | true
+  start_again             | true
+  start_again_and_move_on | true
+}
+
+fn carry_out(tab: BrowserTab, deed: Deed) {
+  if deed.changes_the_walk and has_ended(tab) { start_afresh(tab) }
+  match deed {
+    :nothing => {}
+    :move_in_another_parish | :move_in_the_other_copy => {
+      tab.visit(if deed == :move_in_another_parish { "/?parish=3" } else { "/?parish=2&copy=worn" })
+      tab.press("h")
+    }
+    :step => {
+      tab.key_down("down")
+      wait(300ms)
+      tab.key_up("down")
+    }
+    :ask => tab.press("h")
+    :beat => tab.press("b")
+    :take_back => tab.press("u")
+    :give_up => give_up(tab)
+    :start_again => start_afresh(tab)
+    :start_again_and_move_on => {
+      start_afresh(tab)
+      tab.visit("/?parish=3")
+    }
+  }
+}
+
+// A tab that's frozen, or only slow, hasn't heard of the other's moves by the time that she says
+// yes.
+test "a yes acts just if no other tab has changed that walk, whether or not this tab has heard" {
+  set_time_limit(300s)
+  deed = Deed.all[each(0..Deed.all.size)]
+  (was_over, is_heard) = (each(false, true), each(true, false))
+  first = open_midway()
+  if was_over { give_up(first) }
+  (question, yes) = if was_over {
+    ("Walk it again", "Start again")
+  } else {
+    ("Give up and see the bounds", "Give up")
+  }
+
+  first.click(question)
+  other = open_beside(first, if is_heard { "tab" } else { "another" })
+  carry_out(other, deed)
+  walks = other.stored(:local, "walks")
+  if is_heard {
+    expect is_asking(first) == not deed.changes_the_walk
+  } else {
+    first.store(:local, "walks", walks, is_heard: false)
+  }
+
+  if is_asking(first) { first.click(yes) }
+  expect not is_asking(first)
+  if deed.changes_the_walk {
+    expect first.stored(:local, "walks") == walks
+  } else {
+    expect has_ended(first) == not was_over
+  }
+}
+
+test "a question doesn't come back when the other tab undoes its move, and can be asked afresh" {
+  set_time_limit(90s)
+  first = open_midway()
+  first.click("Give up and see the bounds")
+  other = open_beside(first, "tab")
+  other.press("b")
+  other.press("u")
+  expect not is_asking(first) and progress(first) == ["Clause 2 of 13"]
+  give_up(first)
+  expect has_ended(first) and has_ended(other)
+}
+
+// The diary forgets a parish that she has only opened as soon as she opens another.
+test "a question stays open over a walk that she hasn't begun, while another tab comes and goes" {
+  set_time_limit(90s)
+  first = open_bramstow()
+  first.click("Give up and see the bounds")
+  other = open_bramstow()
+  for address in ["/?parish=3", "/?parish=2", "/?parish=3"] { other.visit(address) }
+  first.click("Give up")
+  expect has_ended(first)
+}
+
+test "she can give up while the shepherd leads her, even when nothing can be saved" {
+  set_time_limit(90s)
+  first = open_bramstow()
+  _ = open_bramstow()
+  first.set_storage_full(each(false, true))
+  for _ in 0..2 { first.press("h") }
+  first.click("Give up and see the bounds")
+  wait_until_still(first)
+  first.click("Give up")
+  expect has_ended(first)
 }
