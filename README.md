@@ -16,7 +16,7 @@ It's a page of HTML and SVG, written in Stet. Stet's pages are experimental, and
 - Each thing that's in sight of your last mark is in full colour, and any other is faded, wherever the dotted ring crosses its picture. You can still walk to a faded thing and beat it. The fields, ways and village are scenery, and simply turn hazy at the ring.
 - Look closely at things, since some are newer than they seem. **Beat** (B) the one that you think the clause means. You aren't told if you're right, and you can **take it back** (U).
 - **Ask the shepherd** (H) if you're stuck. He points out a wrong mark, or gives advice, and then leads the way. A marker that he helped with still counts, and the ending says that he did.
-- The last clause leads back to the start. If you give up first, your circuit is closed as it stands. **Walk it again** rubs out the finished walk. The ending takes no taps or clicks for half a second after it's drawn, so that a double tap can't skip it.
+- The last clause leads back to the start. If you give up first, your circuit is closed as it stands. **Walk it again** rubs out the finished walk. Giving up and walking again each ask first, and the question closes, doing nothing, once another tab changes that walk in any way. Only opening the walk there, or moving in a different one, leaves it open. So do the steps of a stride that she began before she was asked. The ending takes no taps or clicks for half a second after it's drawn, so that a double tap can't skip it.
 
 The sketch map lies in a corner, and is fitted to where you've been and the ring round your last mark. It shows your steps, your marks, the church, and a dot for each thing in the list. Tap it to fold it away. It stays folded until you open it or reload.
 
@@ -114,7 +114,7 @@ These are proved of the walk too:
 - The score is the number of markers that she beat in their turn. The mistake that the shepherd finds is her first.
 - The holes read unaided are those whose marker she beat in its turn, with no help on that clause.
 - The sketch map's frame takes in the ring round her last mark, and every place that the page asks for. That those are her steps and marks, and that it's no larger than it needs to be, is only tested. The church may be off its edge.
-- No button or key gives up a walk, or starts it again, without asking. The proof doesn't say that the walk is still the one that she was asked about, and another tab can change it meanwhile. It relies on Stet's experimental model of a page.
+- No button or key gives up a walk, or starts it again, without a yes and then a check that no other tab has changed the walk. That the check notices each kind of change, even in a tab that hasn't heard of it, and that the question closes, are only tested. The proof relies on Stet's experimental model of a page.
 
 **The browser keeps her last twenty walks, and just opening a parish drops none.**
 - Proved: saving a walk leaves every other alone, apart from the oldest when there are more than twenty.

@@ -19,6 +19,11 @@ const config = site.Config { base: "./" }
 claim before game.give_up() { dialog.confirm returned true }
 claim before visit.start_again() { dialog.confirm returned true }
 
+// Nor does a yes count until a check, made after it, finds that no other tab has changed the walk.
+claim before game.give_up() { visit.is_unchanged_since returned true }
+claim before visit.start_again() { visit.is_unchanged_since returned true }
+claim before visit.is_unchanged_since(_) { dialog.confirm returned true }
+
 live welcomed = storage.slot("welcomed", false)
 live told_of_holes = storage.slot("told_of_holes", false)
 

@@ -43,6 +43,14 @@ pub fn Diary.entry_for(self, parish: Int, edition: Edition) -> Entry? {
   @entries.last_where(it => it.is_for(parish, edition))
 }
 
+// A walk that she starts again leaves no entry once she moves on. Nor does one that newer walks
+// have crowded out, but then the diary is full.
+pub fn Diary.has_rubbed_out(self, walk: Entry) -> Bool {
+  walk.is_begun()
+    and @entry_for(walk.parish, walk.edition) is none
+    and @entries.count(it => it.is_begun()) < most_walks
+}
+
 // A copy that she has only opened is noted until the next entry comes, and isn't one of the
 // twenty walks.
 pub fn Diary.keep(edit self, entry: Entry) {

@@ -61,6 +61,18 @@ test "a parish's two copies are separate walks, and both count among the twenty"
   expect kept.entry_for(1, :fair) == fair and kept.entry_for(1, :worn) is none
 }
 
+test "a walk that she starts again and leaves is rubbed out, and one that's crowded out isn't" {
+  var kept = Diary {}
+  walk = Entry { parish: 1, marks: [0, 1], help: [], is_over: false, track: [] }
+  for parish in 1..=21 { kept.keep(Entry { ..walk, parish }) }
+  expect kept.entry_for(1, :fair) is none and not kept.has_rubbed_out(walk)
+
+  for parish in [2, 30] { kept.keep(Entry { ..walk, parish, marks: [0] }) }
+  expect kept.has_rubbed_out(Entry { ..walk, parish: 2 })
+  expect not kept.has_rubbed_out(Entry { ..walk, parish: 3 })
+  expect not kept.has_rubbed_out(Entry { ..walk, parish: 31, marks: [0] })
+}
+
 test "a walk that was saved before there were worn copies is a fair one" {
   kept = json.decode<Diary>(
     `{"entries":[{"parish":2,"marks":[0,1],"help":[],"is_over":false,"track":[]}]}`

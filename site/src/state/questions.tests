@@ -149,6 +149,18 @@ test "a question stays open over a walk that she hasn't begun, while another tab
   expect has_ended(first)
 }
 
+test "a question goes when Back takes her to another walk" {
+  set_time_limit(90s)
+  tab = open_midway()
+  give_up(tab)
+  tab.click("Try a worn charter")
+  tab.click("Take up the wand")
+  tab.click("Give up and see the bounds")
+  expect is_asking(tab)
+  tab.back()
+  expect not is_asking(tab) and has_ended(tab)
+}
+
 test "she can give up while the shepherd leads her, even when nothing can be saved" {
   set_time_limit(90s)
   first = open_bramstow()

@@ -17,6 +17,9 @@ pub var number: ParishNumber? = none
 // another tab.
 var last_known: Entry? = none
 
+// How many times another tab has changed the walk that was open in this one.
+pub var changes_elsewhere = 0
+
 pub fn go_to(next: ParishNumber, edition: Edition) {
   if next == @number and edition == game.edition { make_latest() }
   router.push(address_of(next, edition))
@@ -27,6 +30,12 @@ pub fn go_elsewhere(edition: Edition) {
 }
 
 pub fn start_again() { resume(game.current, game.edition, none) }
+
+// Takes an earlier `changes_elsewhere`. News from another tab may be late, so this looks for itself.
+pub fn is_unchanged_since(changes: Int) -> Bool {
+  @saved.read_again()
+  @changes_elsewhere == changes
+}
 
 task follow_address {
   restart on router.query("parish"), edition_in_address()
@@ -110,6 +119,12 @@ fn make_latest() {
 
 // If she has moved in this walk in another tab, the next save here mustn't undo that.
 fn catch_up() {
-  entry = @saved.value.entry_for(@number else return, game.edition) else return
-  if entry != @last_known { resume(game.current, game.edition, entry) }
+  entry = @saved.value.entry_for(@number else return, game.edition)
+  if entry is not none and entry != @last_known {
+    @changes_elsewhere += 1
+    resume(game.current, game.edition, entry)
+  } else if @last_known is some(known) and @saved.value.has_rubbed_out(known) {
+    @changes_elsewhere += 1
+    @last_known = none
+  }
 }

@@ -1,10 +1,10 @@
 // The screen for when the walk is over.
-import widgets/dialog
 import ../drawing/features { Vignette }
 import ../rules/aging { trace_left_by }
 import ../rules/reckoning { Reckoning, read_unaided, reckon }
 import ../rules/walk { Help }
 import ../state/game
+import ../state/questions
 import ../state/visit
 import ./survey_map { SurveyMap }
 
@@ -30,7 +30,7 @@ pub view Ending() {
       <button class="primary" on.click={visit.go_elsewhere(game.edition)}>
         "Walk another parish"
       </button>
-      <button on.click={await start_again()}>"Walk it again"</button>
+      <button on.click={questions.ask_to_start_again()}>"Walk it again"</button>
       if game.edition == :fair {
         <button on.click={visit.go_elsewhere(:worn)}>"Try a worn charter"</button>
       }
@@ -55,18 +55,6 @@ view TapShield() {
   }
 
   if @is_up { <div class="tap-shield"></div> }
-}
-
-fn start_again() {
-  if await dialog.confirm(
-    "Walk it again?",
-    detail: "This circuit and its score will be rubbed out.",
-    accept: "Start again",
-    decline: "Keep this walk",
-    is_destructive: true,
-  ) {
-    visit.start_again()
-  }
 }
 
 fn verdict(tally: Reckoning) -> Text {

@@ -1,11 +1,11 @@
 // The screen for the walk itself.
 import icons { Icon }
-import widgets/dialog
 import ../drawing/features { Vignette }
 import ../rules/clause { is_in_sight }
 import ../rules/description { describe }
 import ../rules/point { sight }
 import ../state/game
+import ../state/questions
 import ../state/roaming
 import ../state/shepherd
 import ./charter_sheet { CharterSheet }
@@ -40,22 +40,10 @@ pub view Walking() {
   <aside class="sheet">
     <CharterSheet/>
     <LookAround/>
-    <button class="ghost small give-up" on.click={await give_up()}>
+    <button class="ghost small give-up" on.click={questions.ask_to_give_up()}>
       "Give up and see the bounds"
     </button>
   </aside>
-}
-
-fn give_up() {
-  detail = "Your circuit will be closed as it stands, and laid over the true one."
-  if await dialog.confirm(
-    "End the walk here?",
-    detail: detail,
-    accept: "Give up",
-    decline: "Keep walking",
-  ) {
-    game.give_up()
-  }
 }
 
 view CurrentClause() {
