@@ -31,7 +31,8 @@ pub fn go_elsewhere(edition: Edition) {
 
 pub fn start_again() { resume(game.current, game.edition, none) }
 
-// Takes an earlier `changes_elsewhere`. News from another tab may be late, so this looks for itself.
+// Takes an earlier `changes_elsewhere`. News from another tab may be late, so this looks for
+// itself.
 pub fn is_unchanged_since(changes: Int) -> Bool {
   @saved.read_again()
   @changes_elsewhere == changes

@@ -221,6 +221,19 @@ test "a tab that slept through another's moves doesn't undo them" {
   expect tab.texts(css(".progress")) == ["Clause 3 of 13"]
 }
 
+test "a tab that missed a save in another parish doesn't lose its own next move" {
+  set_time_limit(90s)
+  (tab, other) = (open_bramstow(), open_elsewhere())
+  beat_each(tab, answers[..1])
+  other.store(:local, "walks", tab.stored(:local, "walks"))
+  choose(other, 3)
+  other.press("h")
+  tab.store(:local, "walks", other.stored(:local, "walks"), is_heard: false)
+  tab.press("u")
+  expect tab.texts(css(".progress")) == ["Clause 1 of 13"]
+  expect diary_in(tab).entries.map(it => (it.parish, it.marks.size)) == [(3, 1), (2, 1)]
+}
+
 test "when nothing more can be saved, she's told and can still walk on" {
   set_time_limit(90s)
   tab = open_bramstow()
