@@ -198,6 +198,23 @@ test "moves that are shared between two tabs make the same walk as they would in
   }
 }
 
+test "each move does just what it would have, though the tab has missed a save in another parish" {
+  set_time_limit(120s)
+  move = Move.all[each(0..Move.all.size)]
+  (tab, alone) = (open_bramstow(), open_elsewhere())
+  for either in [tab, alone] {
+    for earlier in [Move.be_led, :beat, :be_led] { make(either, earlier) }
+  }
+
+  var missed = diary_in(tab)
+  missed.keep(Entry { parish: 3, marks: [0, 1], help: [], is_over: false, track: [] })
+  tab.store(:local, "walks", json.encode(missed), is_heard: false)
+  for either in [tab, alone] { make(either, move) }
+  expect walk_shown(tab) == walk_shown(alone)
+  expect diary_in(tab).entry_for(2, :fair) == diary_in(alone).entry_for(2, :fair)
+  expect diary_in(tab).entry_for(3, :fair) == missed.entry_for(3, :fair)
+}
+
 test "a save in another parish doesn't stop her, or pull her back, while she's walking" {
   set_time_limit(90s)
   (one, other) = (open_bramstow(), open_parish(3))
