@@ -100,13 +100,14 @@ task save {
   restart on @number, game.edition, game.circuit, roaming.is_moving
 
   entry = entry_shown() else return
-  @last_known = entry
 
   // Saving what another tab has just saved could overwrite its next move.
   if @saved.value.entry_for(entry.parish, entry.edition) != entry {
     @saved.change(it => it.keep(entry))
   }
 
+  // This comes after the save, which may first catch up with what other tabs have saved.
+  @last_known = entry
   if roaming.is_moving { make_latest() }
 }
 
