@@ -118,8 +118,9 @@ These are proved of the walk too:
 
 **The browser keeps her last twenty walks, and just opening a parish drops none.**
 - Proved: saving a walk leaves every other alone, apart from the oldest when there are more than twenty.
-- Proved: opening a walk makes it the latest, and drops no other so long as there are fewer than twenty others. Opening a new parish with all twenty saved isn't proved, or tested on the page.
+- Proved: opening a walk makes it the latest, and drops no other so long as there are fewer than twenty others. Opening a new parish drops none, whatever is saved.
 - Proved: whatever was saved, a walk that's taken up again starts at the first marker and names only features that exist.
+- Only tested, on generated sets of twenty walks and in both copies: that the page keeps them all when a new parish is opened by its address, by Parishes, by Back or by a reload.
 - Only tested: that a walk comes back just as it was saved, that each way of coming back makes it the latest, that old links and saved walks open the fair copy, and that a walk is told from a parish that's only been opened.
 
 The acres, walking, the browser's storage, the guard against a double tap, what the shepherd says and does, and everything that the page shows are only tested. Acres are measured in plots of five yards square, and rounded. On generated walks they're within an acre of a second way of measuring. slow/colours.py checks in screenshots that water is blue and that one faded bridge is pale all over, and nothing checks the other colours.

@@ -101,6 +101,11 @@ pub fn Diary.reopen(edit self, shown: Entry) {
     every walk in others { @entries.has(walk) }
   }
 
+  // Nor may opening a new one, however many are saved.
+  claim if (old self).entry_for(shown.parish, shown.edition) is none and not shown.is_begun() {
+    @entries == others + [shown]
+  }
+
   @keep(@entry_for(shown.parish, shown.edition) else shown)
 }
 
