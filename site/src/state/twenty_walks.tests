@@ -1,6 +1,6 @@
 // What opening a parish does when the browser already has all the walks that it keeps.
 import json
-import test_tabs { BrowserTab, open_blank_tab, wait }
+import test_tabs { BrowserTab, css, open_blank_tab, wait }
 import ../making/parish { ParishNumber }
 import ../rules/diary { Diary, Entry }
 import ../rules/holes { Edition }
@@ -94,4 +94,24 @@ test "whatever the twenty walks are, opening either copy of another parish keeps
   expect_saved(tab, walks, parish, first_copy)
   tab.reload()
   expect_saved(tab, walks, parish, first_copy)
+}
+
+test "going back to a tab whose walk has been crowded out drops no other" {
+  set_time_limit(120s)
+  (tab, newer) = (tab_with(fair_walks(1)), fair_walks(2))
+  open_by_address(tab, 1, :fair)
+  tab.store(:local, "walks", json.encode(Diary { entries: newer }))
+  if each(true, false) {
+    open_by_parishes(tab, 1, :fair)
+  } else {
+    // This is all that a page hears when Back brings it out of the browser's cache.
+    tab.fire_event(css("html"), "pageshow")
+  }
+
+  expect_saved(tab, newer, 1, :fair)
+  expect tab.texts(css(".gloss")).size == 2
+
+  // Her next move makes it twenty again.
+  tab.press("h")
+  expect_saved(tab, newer[1..], 1, :fair)
 }
