@@ -94,17 +94,11 @@ pub fn Diary.reopen(edit self, shown: Entry) {
     (old @entries).has(@entries[@entries.size - 1])
   }
 
-  // The harm to rule out is that going back to one walk costs her another.
+  // The harm to rule out is that opening one walk costs her another, however many are saved.
   spec others =
     (old @entries).filter(it => not it.is_for(shown.parish, shown.edition) and it.is_begun())
-  claim if others.size < 20 {
-    every walk in others { @entries.has(walk) }
-  }
-
-  // Nor may opening a new one, however many are saved.
-  claim if (old self).entry_for(shown.parish, shown.edition) is none and not shown.is_begun() {
-    @entries == others + [shown]
-  }
+  claim every walk in others { @entries.has(walk) }
+  claim @entries[..@entries.size - 1] == others
 
   @keep(@entry_for(shown.parish, shown.edition) else shown)
 }

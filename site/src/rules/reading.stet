@@ -1,6 +1,6 @@
 // What a clause means, in plain geometry. None of this runs. The code that judges a clause is
-// proved to agree with it, so it mustn't call that code or share a helper with it. The one exception
-// is `seems_on`, which measures from a drawn line and is only tested.
+// proved to agree with it, so it mustn't call that code or share a helper with it. The one
+// exception is `seems_on`, which measures from a drawn line and is only tested.
 import ./aging { Feature }
 import ./charter { Charter }
 import ./clause { Clause }
@@ -93,7 +93,11 @@ pub spec fn rewards_a_wrong_guess(charter: Charter, step: Int, next: Clause) -> 
   land = charter.land
   any id in 0..land.landmarks.size {
     id != charter.markers[step + 1]
-      and hole_could_mean(charter.clauses[step].heading, charter.corners[step], land.landmarks[id].at)
+      and hole_could_mean(
+        charter.clauses[step].heading,
+        charter.corners[step],
+        land.landmarks[id].at,
+      )
       and any onward in land.landmarks {
         could_be_read_by_map(next, land.landmarks[id].at, onward, land.ways)
       }
@@ -105,8 +109,9 @@ pub spec fn could_be_read_by_map(clause: Clause, from: Point, to: Landmark, ways
   could_be_read_as(Clause { ..clause, via: :anywhere }, from, to.kind, to.at, ways)
     and match clause.via {
       :anywhere => true
-      :along(course) =>
-        any way in ways { way.course == course and seems_on(way, from) and seems_on(way, to.at) }
+      :along(course) => any way in ways {
+        way.course == course and seems_on(way, from) and seems_on(way, to.at)
+      }
       :on(course) => any way in ways { way.course == course and seems_on(way, to.at) }
     }
 }
