@@ -118,7 +118,7 @@ These are proved of the walk too:
 
 **The browser keeps her last twenty walks, and just opening a parish drops none.**
 - Proved: saving a walk leaves every other alone, apart from the oldest when there are more than twenty.
-- Proved: opening a walk makes it the latest, and drops no other so long as there are fewer than twenty others. Opening a new parish drops none, whatever is saved.
+- Proved: opening a walk or a new parish, in either copy, makes it the latest and leaves every other walk as it was, whatever is saved. So if she goes back to a tab whose walk has been crowded out, there are more than twenty until her next move.
 - Proved: whatever was saved, a walk that's taken up again starts at the first marker and names only features that exist.
 - Only tested, on generated sets of twenty walks and in both copies: that the page keeps them all when a new parish is opened by its address, by Parishes, by Back or by a reload.
 - Only tested: that a walk comes back just as it was saved, that each way of coming back makes it the latest, that old links and saved walks open the fair copy, and that a walk is told from a parish that's only been opened.

@@ -78,15 +78,14 @@ pub fn Diary.keep(edit self, entry: Entry) {
 
   claim every walk in @entries { walk.edition == entry.edition or (old @entries).has(walk) }
 
-  @entries.retain(it => not it.is_for(entry.parish, entry.edition) and it.is_begun())
-  @entries.push(entry)
+  @put_last(entry)
   if entry.is_begun() and @entries.size > most_walks {
     @entries.remove_range(0, @entries.size - most_walks)
   }
 }
 
 // Makes a walk the latest. `shown` stands in only if nothing is saved there, since the tab that
-// shows it may be out of date.
+// shows it may be out of date. That may leave more than twenty, until her next move.
 pub fn Diary.reopen(edit self, shown: Entry) {
   claim @entries.last() == ((old self).entry_for(shown.parish, shown.edition) else shown)
   claim @entries.last()?.parish == shown.parish and @entries.last()?.edition == shown.edition
@@ -100,7 +99,12 @@ pub fn Diary.reopen(edit self, shown: Entry) {
   claim every walk in others { @entries.has(walk) }
   claim @entries[..@entries.size - 1] == others
 
-  @keep(@entry_for(shown.parish, shown.edition) else shown)
+  @put_last(@entry_for(shown.parish, shown.edition) else shown)
+}
+
+fn Diary.put_last(edit self, entry: Entry) {
+  @entries.retain(it => not it.is_for(entry.parish, entry.edition) and it.is_begun())
+  @entries.push(entry)
 }
 
 // Whether a walk starts at the first marker, has room for each clause, and names only real
