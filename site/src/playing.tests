@@ -1,5 +1,5 @@
 // What the page's tests share.
-import test_tabs { BrowserTab, becomes_true, css, open_tab }
+import test_tabs { BoundingBox, BrowserTab, becomes_true, css, open_tab }
 import ./rules/point { Point }
 
 pub fn open_bramstow() -> BrowserTab { open_parish(2) }
@@ -23,6 +23,13 @@ pub fn whereabouts(tab: BrowserTab) -> Point {
 
 pub fn wait_until_still(tab: BrowserTab) {
   expect becomes_true(30s, () => tab.count(css(".figure.walking")) == 0)
+}
+
+pub fn is_inside(inner: BoundingBox, outer: BoundingBox) -> Bool {
+  outer.x <= inner.x
+    and inner.x + inner.width <= outer.x + outer.width
+    and outer.y <= inner.y
+    and inner.y + inner.height <= outer.y + outer.height
 }
 
 // What each of Bramstow's markers has become, from the second to the last.

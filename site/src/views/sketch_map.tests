@@ -1,14 +1,7 @@
-import test_tabs { BoundingBox, BrowserTab, css, wait }
-import ../playing { answers, beat_each, open_bramstow, open_worn, wait_until_still, whereabouts }
+import test_tabs { BrowserTab, css, wait }
+import ../playing { answers, beat_each, is_inside, open_bramstow, open_worn, wait_until_still, whereabouts }
 
 with test_tabs
-
-fn is_inside(inner: BoundingBox, outer: BoundingBox) -> Bool {
-  outer.x <= inner.x
-    and inner.x + inner.width <= outer.x + outer.width
-    and outer.y <= inner.y
-    and inner.y + inner.height <= outer.y + outer.height
-}
 
 // The start is at 914,460, and the third mark at 1495,972.
 test "the sketch is fitted to where she has been, with her marks and what's in sight" {

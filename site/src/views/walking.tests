@@ -1,5 +1,7 @@
-import test_tabs { css, wait }
-import ../playing { answers, beat_each, open_bramstow, visit, wait_until_still, whereabouts }
+import test_tabs { BoundingBox, BrowserTab, css, wait }
+import ../playing {
+  answers, beat_each, is_inside, open_bramstow, visit, wait_until_still, whereabouts,
+}
 import ../rules/point { Point }
 
 with test_tabs
@@ -115,4 +117,39 @@ test "for the last clause, only the start will do" {
   tab.click("Go to the start")
   wait_until_still(tab)
   expect tab.is_visible("Close the circuit")
+}
+
+test "on a small phone, the shepherd's advice leaves the walker and the thing beside her in view" {
+  set_time_limit(120s)
+  tab = open_bramstow()
+  tab.resize(320, 454)
+  beat_each(tab, answers[..2])
+  tab.click("Ask the shepherd")
+  expect_room_beside(tab, Point { x: 1329, y: 780 }, 320, 454)
+  tab.click("Have him lead")
+  wait_until_still(tab)
+  expect tab.texts(css(".close-look h2")) == ["Some tumbled stones"]
+  expect_room_beside(tab, Point { x: 1495, y: 972 }, 320, 454)
+}
+
+// She and the thing at `place` are in the window, and no slip covers them or another slip.
+fn expect_room_beside(tab: BrowserTab, place: Point, width: Int, height: Int) {
+  window = BoundingBox { x: 0.0, y: 0.0, width: F64(width), height: F64(height) }
+  (stage, slips) = (tab.bounding_box(css(".stage")), tab.bounding_boxes(css(".slip")))
+  thing = ".feature[transform='translate({place.x} {place.y})']"
+  sights = tab.bounding_boxes(css(".figure .picture, {thing}"))
+  expect slips.size == 3 and sights.size == 2
+  for seen in sights {
+    expect is_inside(seen, window) and not slips.any(slip => slip.overlaps(seen))
+  }
+
+  for index, slip in slips {
+    expect is_inside(slip, stage) and not slips[..index].any(other => other.overlaps(slip))
+  }
+
+  for button in tab.bounding_boxes(css(".slip button")) {
+    expect slips.any(slip => is_inside(button, slip))
+  }
+
+  expect not tab.overflows_horizontally(css("html"))
 }
