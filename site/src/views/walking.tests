@@ -1,7 +1,11 @@
+import json
 import test_tabs { BoundingBox, BrowserTab, css, wait }
+import ../making/parish { Parish }
 import ../playing {
-  answers, beat_each, is_inside, open_bramstow, visit, wait_until_still, whereabouts,
+  answers, beat_each, is_inside, open_bramstow, open_worn, visit, wait_until_still, whereabouts,
 }
+import ../rules/diary { Diary, Entry }
+import ../rules/holes { Edition }
 import ../rules/point { Point }
 
 with test_tabs
@@ -153,3 +157,59 @@ fn expect_room_beside(tab: BrowserTab, place: Point, width: Int, height: Int) {
 
   expect not tab.overflows_horizontally(css("html"))
 }
+
+// Where she is in a walk, and whether she has gone wrong and has asked the shepherd.
+data Scene {
+  parish: Int,
+  edition: Edition = :fair,
+  step: Int,
+  asks: Bool = true,
+  has_erred: Bool = false,
+}
+
+// These have a short clause alone, and then the longest banners of the first 2,000 parishes: a
+// clause with advice, a filled hole with advice, and a hole with its next clause and a fault.
+const scenes = [
+  Scene { parish: 2, step: 0, asks: false },
+  Scene { parish: 218, step: 12 },
+  Scene { parish: 18, edition: :worn, step: 9 },
+  Scene { parish: 228, edition: :worn, step: 11, has_erred: true },
+]
+
+// She stands on each side of the thing in turn, as far off as she can be and still look at it.
+test "in any upright window, she and the thing beside her are in view whatever the slips say" {
+  set_time_limit(180s)
+  Scene { parish, edition, step, asks, has_erred } = scenes[each(0..scenes.size)]
+  (east, south) = each((0, 52), (0, -52), (52, 0), (-52, 0))
+  bounds = Parish(parish).bounds
+  var marks: List<Int> = bounds.charter.markers[..step + 1]
+  if has_erred { marks[1] = bounds.features.size - 1 }
+  wordiest = bounds.features[bounds.charter.markers.size..].max_by(
+    it => it.title().size + describe(it.trace).size
+  ) else panic("there are others")
+  entry = Entry {
+    parish,
+    edition,
+    marks,
+    help: [],
+    is_over: false,
+    track: [wordiest.at.moved(east, south)],
+  }
+
+  tab = open_worn(1)
+  tab.store(:local, "walks", json.encode(Diary { entries: [entry] }))
+  tab.visit("/?parish={parish}&copy={edition.name}")
+  if asks { tab.press("h") }
+  expect tab.count(css(".advice")) == Int(asks) and tab.count(css(".next-clause")) == Int(has_erred)
+  expect tab.texts(css(".close-look h2")) == [wordiest.title()]
+  for (width, height) in upright_sizes {
+    tab.resize(width, height)
+    expect_room_beside(tab, wordiest.at, width, height)
+  }
+}
+
+// Some are phones and tablets, and the rest are on either side of a width where the layout changes.
+const upright_sizes = [
+  (320, 454), (320, 568), (320, 1200), (360, 454), (361, 454), (375, 550), (390, 664), (454, 454),
+  (560, 560), (561, 561), (768, 1024), (899, 899), (900, 900), (1024, 1366),
+]
