@@ -20,6 +20,8 @@ It's a page of HTML and SVG, written in Stet. Stet's pages are experimental, and
 
 The sketch map lies in a corner, and is fitted to where you've been and the ring round your last mark. It shows your steps, your marks, the church, and a dot for each thing in the list. Tap it to fold it away. It stays folded until you open it or reload.
 
+In an upright window of 320 by 454 or more, the banner and the close look keep clear of each other, of you and of the thing beside you. If they need more room, the map grows taller and the page scrolls, and each new clause is scrolled into view.
+
 On a phone the last map shows each marker's number, which goes with the list below it, and adds the names when you zoom in.
 
 There are 9,999 parishes, each with 11 to 14 markers and an address such as `?parish=2` to send to a friend. The browser keeps your last twenty walks, and a parish that you've only opened isn't one of them, though one step makes it so. A first visit picks a parish at random, and after that the bare address opens the one that you last opened or moved in, however you got there. Reopening a walk makes it your latest, and changes nothing in it. Two tabs in the same copy of one parish share a walk, and steps are saved each time that you stop.
@@ -123,7 +125,7 @@ These are proved of the walk too:
 - Only tested, on generated sets of twenty walks and in both copies: that the page keeps them all when a new parish is opened by its address, by Parishes, by Back or by a reload.
 - Only tested: that a walk comes back just as it was saved, that each way of coming back makes it the latest, that old links and saved walks open the fair copy, and that a walk is told from a parish that's only been opened.
 
-The acres, walking, the browser's storage, the guard against a double tap, what the shepherd says and does, and everything that the page shows are only tested. Acres are measured in plots of five yards square, and rounded. On generated walks they're within an acre of a second way of measuring. slow/colours.py checks in screenshots that water is blue and that one faded bridge is pale all over, and nothing checks the other colours.
+That the banner and the close look keep clear in an upright window is only tested, with some of their longest texts, on fourteen sizes. The acres, walking, the browser's storage, the guard against a double tap, what the shepherd says and does, and everything that the page shows are only tested. Acres are measured in plots of five yards square, and rounded. On generated walks they're within an acre of a second way of measuring. slow/colours.py checks in screenshots that water is blue and that one faded bridge is pale all over, and nothing checks the other colours.
 
 ## The code
 

@@ -41,7 +41,7 @@ body { background: var(--vellum) }
 }
 
 /* On a phone the sheet goes below the map, and its heading shows at the foot of the window. */
-.stage { position: relative; min-width: 0; height: calc(100svh - var(--masthead) - 3rem); min-height: 17rem; background: #d9cba5; outline: none }
+.stage { --stage-height: calc(100svh - var(--masthead) - 3rem); position: relative; min-width: 0; height: var(--stage-height); min-height: 17rem; background: #d9cba5; outline: none }
 
 @media (min-width: 900px) {
   .app > main { display: grid; grid-template: calc(100dvh - var(--masthead)) / 1fr 23rem }

@@ -5,14 +5,20 @@
   --yard: calc((100cqw + 100cqh) / 1100);
   position: absolute;
   inset: 0;
+  z-index: -1;
   container-type: size;
-  overflow: clip;
   cursor: pointer;
   touch-action: none;
   user-select: none;
   -webkit-user-select: none;
+}
 
-  &::after { content: ""; position: absolute; inset: 0; box-shadow: inset 0 0 70px #4a361845 }
+/* The stage may be taller than the close view, so it's the stage that frames the land. */
+.stage.walk {
+  isolation: isolate;
+  overflow: clip;
+
+  &::before { content: ""; position: absolute; inset: 0; box-shadow: inset 0 0 70px #4a361845; pointer-events: none }
 }
 
 .land, .figure { position: absolute; left: 50%; top: 50% }
@@ -146,6 +152,37 @@
   .slip { padding-inline: 0.7rem }
   .banner .clause { font-size: 1.1rem }
   .banner button { padding-inline: 0.35rem }
+}
+
+@media (max-width: 360px) {
+  .banner { padding-top: 0.4rem }
+  .banner .clause { font-size: 1rem; line-height: 1.15 }
+  .banner .advice, .banner .next-clause { font-size: 0.88rem; line-height: 1.2 }
+  .banner button { padding-inline: 0.2rem; font-size: 0.8rem }
+  .banner .progress { font-size: 0.75rem }
+}
+
+/* Upright, she stands on the line between two rows. Each is half of the usual stage, and grows if
+   its slip would come too near. A thing is beside her at up to 52 yards, and its picture reaches
+   another 50 north or 30 south. */
+@media (orientation: portrait) and (width < 900px) {
+  .stage.walk {
+    --half: calc(var(--stage-height) / 2);
+    --yard: calc((100vw + var(--stage-height)) / 1100);
+    display: grid;
+    grid-template: repeat(2, minmax(var(--half), auto)) / 100%;
+    height: auto;
+  }
+
+  .close-view { grid-row: 2; top: calc(-1 * var(--half)); height: var(--stage-height) }
+  .overhead, .underfoot { position: relative; inset: auto }
+  .overhead { margin: 0.6rem 0.6rem calc(105 * var(--yard)) }
+
+  .underfoot {
+    place-self: end;
+    width: calc(100% - var(--sketch) - 1.6rem);
+    margin: calc(85 * var(--yard)) calc(var(--sketch) + 1rem) 0.6rem 0;
+  }
 }
 
 /* Beside the sketch map there may be little room. */

@@ -1,5 +1,7 @@
 import test_tabs { BrowserTab, css, wait }
-import ../playing { answers, beat_each, is_inside, open_bramstow, open_worn, wait_until_still, whereabouts }
+import ../playing {
+  answers, beat_each, is_inside, open_bramstow, open_worn, wait_until_still, whereabouts,
+}
 
 with test_tabs
 

@@ -17,7 +17,7 @@ import ./sketch_map { SketchMap }
 pub view Walking() {
   live has_strayed = not game.last_corner.is_within(sight, roaming.player.at())
 
-  <section id="stage" class="stage" aria-label="The walk" tabindex="-1">
+  <section id="stage" class="stage walk" aria-label="The walk" tabindex="-1">
     <CloseView/>
     <div class="overhead"><CurrentClause/></div>
     <div class="underfoot" aria-live="polite">
@@ -50,7 +50,14 @@ view CurrentClause() {
   live step = game.circuit.step()
   live is_at_hole = game.holes.has(@step) and not shepherd.has_advised
 
-  <div class="slip banner">
+  // On a short phone she may have scrolled down to beat a mark.
+  task show_new_clause {
+    restart on @step
+
+    Window.scroll_into_view("banner")
+  }
+
+  <div id="banner" class="slip banner">
     <div role="status">
       <p class="clause"><ClauseWords step={@step}/></p>
       if @is_at_hole { <p class="next-clause"><ClauseWords step={@step + 1}/></p> }

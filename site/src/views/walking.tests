@@ -134,6 +134,35 @@ test "on a small phone, the shepherd's advice leaves the walker and the thing be
   wait_until_still(tab)
   expect tab.texts(css(".close-look h2")) == ["Some tumbled stones"]
   expect_room_beside(tab, Point { x: 1495, y: 972 }, 320, 454)
+  expect tab.bounding_boxes(css(".slip button")).all(it => it.y + it.height <= 454.0)
+}
+
+test "if she has scrolled down to beat a mark, the next clause comes into view" {
+  set_time_limit(120s)
+  tab = open_bramstow()
+  tab.resize(320, 454)
+  for _ in 0..2 { tab.press("h") }
+  wait_until_still(tab)
+  tab.scroll_by(css(".close-look"), 0.0, 150.0)
+  expect tab.bounding_box(css(".banner")).y < 0.0
+  tab.click("Beat this mark")
+  expect tab.is_visible("Clause 2 of 13") and tab.bounding_box(css(".banner")).y > -1.0
+  expect_room_beside(tab, Point { x: 1159, y: 560 }, 320, 454)
+}
+
+// Her banner has pushed her down, so she isn't in the middle of the stage.
+test "on a small phone, a tap takes her to the very place that was tapped" {
+  set_time_limit(120s)
+  tab = open_bramstow()
+  tab.resize(320, 454)
+  tab.press("h")
+  (start, feet) = (whereabouts(tab), tab.bounding_box(css(".figure ellipse")))
+  yard = tab.bounding_box(css(".land")).width / 2040.0
+  (x, y) = (feet.x + feet.width / 2.0, feet.y + feet.height / 2.0)
+  tab.finger_down(css("html"), x - 60.0 * yard, y - 40.0 * yard)
+  tab.finger_up()
+  wait_until_still(tab)
+  expect whereabouts(tab).is_within(2, start.moved(-60, -40))
 }
 
 // She and the thing at `place` are in the window, and no slip covers them or another slip.
