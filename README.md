@@ -16,7 +16,8 @@ It's a page of HTML and SVG, written in Stet. Stet's pages are experimental, and
 - Each thing that's in sight of your last mark is in full colour, and any other is faded, wherever the dotted ring crosses its picture. You can still walk to a faded thing and beat it. The fields, ways and village are scenery, and simply turn hazy at the ring.
 - Look closely at things, since some are newer than they seem. **Beat** (B) the one that you think the clause means. You aren't told if you're right, and you can **take it back** (U).
 - **Ask the shepherd** (H) if you're stuck. He points out a wrong mark, or gives advice, and then leads the way. A marker that he helped with still counts, and the ending says that he did.
-- The last clause leads back to the start. If you give up first, your circuit is closed as it stands. **Walk it again** rubs out the finished walk. Giving up and walking again each ask first, and the question closes, doing nothing, once another tab changes that walk in any way. Only opening the walk there, or moving in a different one, leaves it open. So do the steps of a stride that she began before she was asked. The ending takes no taps or clicks for half a second after it's drawn, so that a double tap can't skip it.
+- The last clause leads back to the start. If you give up first, your circuit is closed as it stands. **Walk it again** rubs out the finished walk. The ending takes no taps or clicks for half a second after it's drawn, so that a double tap can't skip it.
+- Giving up and walking again each ask first. The question closes, doing nothing, once another tab changes that walk in any way. Only opening the walk there, or moving in a different one, leaves it open. So does finishing a stride in this tab, as when the shepherd is leading you.
 
 The sketch map lies in a corner, and is fitted to where you've been and the ring round your last mark. It shows your steps, your marks, the church, and a dot for each thing in the list. Tap it to fold it away. It stays folded until you open it or reload.
 
@@ -131,11 +132,11 @@ That the banner and the close look keep clear in an upright window is only teste
 
 | In site/src | What's there |
 |-|-|
-| rules/ | The rules and their claims. Start with reading.stet, charter.stet and bounds.stet. holes.stet has the worn copy's, and copying.stet says which headings are left out. |
+| rules/ | The rules and their claims. Start with reading.stet, charter.stet and bounds.stet. holes.stet has the worn copy's, copying.stet says which headings are left out, and lines.stet has the line that each way takes. |
 | making/ | The generator. parish.stet calls the rest in order. |
 | pictures/ | A picture for each landmark and trace, as data. |
 | drawing/ | The map. |
-| state/ | The walk in progress, input and saving. |
+| state/ | The walk in progress, input, saving and the two questions. |
 | views/ | The screens and dialogs. |
 
 A saved walk names its parish only by number. So a change to the generator would give old links and old walks a different parish, and the fingerprints are there to stop that.
