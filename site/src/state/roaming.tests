@@ -16,6 +16,21 @@ test "she walks while a key is held, and stops when it's let go" {
   expect whereabouts(tab).is_within(16, start.moved(east * 150, south * 150))
 }
 
+test "opposite keys hold her still, and the map's edge stops her" {
+  set_time_limit(120s)
+  tab = open_bramstow()
+  start = whereabouts(tab)
+  for key in ["left", "right"] { tab.key_down(key) }
+  wait(1s)
+  for key in ["left", "right"] { tab.key_up(key) }
+  expect whereabouts(tab) == start
+
+  tab.key_down("up")
+  wait(5s)
+  expect whereabouts(tab) == Point { x: start.x, y: 0 }
+  expect tab.is_visible("You're out of sight of your last mark.")
+}
+
 test "a click takes her to the very place that was clicked" {
   set_time_limit(120s)
   tab = open_bramstow()

@@ -87,6 +87,17 @@ test "a saved walk that has been tampered with is mended" {
   expect whereabouts(tab).x == 874
 }
 
+test "saved text that isn't a diary is passed over without an alert, and saving goes on" {
+  set_time_limit(90s)
+  tab = open_bramstow()
+  tab.store(:local, "walks", "not a walk", is_heard: false)
+  tab.visit("/?parish=2")
+  expect tab.is_visible("Clause 1 of 13") and tab.texts(css("[role=alert]")).join("") == ""
+  beat_each(tab, answers[..1])
+  tab.reload()
+  expect tab.is_visible("Clause 2 of 13")
+}
+
 test "the link that's copied names this parish" {
   tab = open_bramstow()
   tab.click("Parishes")

@@ -113,6 +113,24 @@ test "the verdict worsens below all, three quarters and a third" {
   ) == ["beaten", "vicar", "vicar", "law", "law", "mislaid"]
 }
 
+test "giving up part of the way round gets the verdict and the acres for that far" {
+  set_time_limit(180s)
+  (found, heading, acres_lost) = each(
+    (9, "Near enough for the vicar", 33),
+    (4, "The neighbours will go to law", 126),
+    (3, "The parish has been mislaid", 139),
+  )
+  tab = open_bramstow()
+  beat_each(tab, answers[..found])
+  give_up(tab)
+  expect tab.texts(css(".sheet h2")) == [heading]
+  expect tally_in(tab) == [
+    "{found} of 12 markers found",
+    "{acres_lost} acres given away",
+    "0 acres taken from neighbours",
+  ]
+}
+
 // On a phone this button takes the place of "Close the circuit", so it gets the rest of a double
 // tap.
 test "one press of Walk it again doesn't erase a finished walk" {

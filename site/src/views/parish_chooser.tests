@@ -43,3 +43,12 @@ test "the link is to the copy that's open, whichever is chosen" {
   tab.click("Copy a link")
   expect (tab.copied() else "").ends_with("/?parish=2&copy=worn")
 }
+
+test "Parishes gives this parish's number, and says when a link to it is copied" {
+  tab = open_bramstow()
+  tab.click("Parishes")
+  expect tab.has_text(css("dialog p"), "Bramstow is number 2 of 9,999.")
+  expect not tab.is_visible("A link to Bramstow is copied.")
+  tab.click("Copy a link")
+  expect tab.is_visible("A link to Bramstow is copied.")
+}

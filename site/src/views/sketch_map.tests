@@ -41,6 +41,19 @@ test "the land under the sketch can be tapped once it's folded away, until she u
   expect tab.bounding_box(css(".sketch")) == sketch
 }
 
+test "the sketch stays folded in the next parish, until she reloads" {
+  set_time_limit(90s)
+  tab = open_bramstow()
+  tab.click("Fold the sketch map away")
+  tab.click("Parishes")
+  tab.type("Parish number", "3")
+  tab.click("Go")
+  expect tab.is_visible("The bounds of Penley")
+  expect tab.is_visible("Unfold the sketch map") and tab.count(css(".sketch .drawing")) == 0
+  tab.reload()
+  expect tab.is_visible("Fold the sketch map away") and tab.count(css(".sketch .drawing")) == 1
+}
+
 fn expect_room_for_everything(tab: BrowserTab) {
   (stage, sketch) = (tab.bounding_box(css(".stage")), tab.bounding_box(css(".sketch")))
   parts = [sketch] + tab.bounding_boxes(css(".banner, .close-look, .figure .picture"))

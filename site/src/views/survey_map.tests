@@ -1,5 +1,5 @@
 import test_tabs { BrowserTab, css, open_blank_tab, wait }
-import ../playing { give_up }
+import ../playing { give_up, open_bramstow }
 
 with test_tabs
 
@@ -61,4 +61,26 @@ test "on any screen, every marker's label is readable, in view and clear of all 
   for button in tab.bounding_boxes(css(".survey button")) {
     expect not others.any(other => other.overlaps(button))
   }
+}
+
+// The slider's label, and each name that's written along a way.
+fn names_in(tab: BrowserTab, year: Int) -> (List<Text>, List<Text>) {
+  tab.type("Turn back the years", "{year}")
+  var names = List<Text>()
+  for name in tab.texts(css(".way-name")).sorted() {
+    if not names.has(name) { names.push(name) }
+  }
+
+  (tab.texts(css(".centuries b")), names)
+}
+
+test "the slider runs from the charter's year to today, and the ways are renamed in 1500" {
+  set_time_limit(90s)
+  tab = open_bramstow()
+  give_up(tab)
+  expect ["min", "max"].filter_map(it => tab.attribute("Turn back the years", it))
+    == ["995", "2027"]
+  expect tab.texts(css(".centuries b")) == ["Today"]
+  expect names_in(tab, 1499) == (["1499"], ["Hart's Bourne", "Sand Brook", "ditch", "salt way"])
+  expect names_in(tab, 1500) == (["1500"], ["Grim's Dyke", "Harborne", "Salter's Path", "Sambrook"])
 }

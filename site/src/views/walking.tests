@@ -123,6 +123,22 @@ test "for the last clause, only the start will do" {
   expect tab.is_visible("Close the circuit")
 }
 
+test "with only the last clause left and nothing beside her, she's offered the way home" {
+  set_time_limit(120s)
+  tab = open_bramstow()
+  beat_each(tab, answers)
+  last_stop = whereabouts(tab)
+  tab.key_down("right")
+  wait(700ms)
+  tab.key_up("right")
+  expect whereabouts(tab).is_within(10, last_stop.moved(100, 0))
+  expect tab.is_visible("Only the way home is left.") and tab.count(css(".close-look")) == 0
+  tab.click("Go to the start")
+  wait_until_still(tab)
+  expect tab.texts(css(".close-look h2")) == ["A pair of stumps"]
+  expect tab.is_visible("Close the circuit")
+}
+
 test "on a small phone, the shepherd's advice leaves the walker and the thing beside her in view" {
   set_time_limit(120s)
   tab = open_bramstow()
