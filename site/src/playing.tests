@@ -1,5 +1,8 @@
-// What the page's tests share.
-import test_tabs { BoundingBox, BrowserTab, becomes_true, css, open_tab }
+// What the page's tests share: ways to open a tab, to see what it has saved, and to play.
+import json
+import test_tabs { BoundingBox, BrowserTab, becomes_true, css, open_blank_tab, open_tab }
+import ./rules/diary { Diary, Entry }
+import ./rules/holes { Edition }
 import ./rules/point { Point }
 
 pub fn open_bramstow() -> BrowserTab { open_parish(2) }
@@ -13,6 +16,54 @@ fn open_at(address: Str) -> BrowserTab {
   if tab.is_visible("Take up the wand") { tab.click("Take up the wand") }
   tab.set_frame_rate(10)
   tab
+}
+
+// Opens the page for someone who has played before, and so is shown no welcome. Any `walks` replace
+// those that the browser has, and a tab in another `browser` has storage of its own.
+pub fn open_with(
+  address: Str,
+  walks: [Entry] = [],
+  touch_screen: (Int, Int)? = none,
+  browser: Str = "tab",
+) -> BrowserTab {
+  tab = open_blank_tab(browser: browser)
+  if touch_screen is some((width, height)) {
+    tab.add_touch_screen()
+    tab.resize(width, height)
+  }
+
+  for name in ["welcomed", "told_of_holes"] { tab.store(:local, name, "true") }
+  if not walks.is_empty() { store_walks(tab, walks) }
+  tab.visit(address)
+  tab.set_frame_rate(10)
+  tab
+}
+
+// With no track, she stands beside the first marker.
+pub fn saved_walk(
+  parish: Int,
+  marks: [Int],
+  edition: Edition = :fair,
+  track: [Point] = [],
+) -> Entry {
+  Entry { parish, edition, marks, help: [], is_over: false, track }
+}
+
+// Saves these as another tab would. A tab that's frozen or in the browser's cache doesn't hear.
+pub fn store_walks(tab: BrowserTab, walks: [Entry], is_heard: Bool = true) {
+  tab.store(:local, "walks", json.encode(Diary { entries: walks }), is_heard: is_heard)
+}
+
+pub fn diary_in(tab: BrowserTab) -> Diary {
+  json.try_decode<Diary>(tab.stored(:local, "walks") else "") else panic("it's a diary")
+}
+
+// Goes to a parish by Parishes. With no `edition`, she leaves the choice of copy as it starts.
+pub fn choose(tab: BrowserTab, parish: Int, edition: Edition? = none) {
+  tab.click("Parishes")
+  if edition is some(chosen) { tab.click(if chosen == :fair { "Fair copy" } else { "Worn copy" }) }
+  tab.type("Parish number", "{parish}")
+  tab.click("Go")
 }
 
 pub fn whereabouts(tab: BrowserTab) -> Point {

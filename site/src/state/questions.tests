@@ -1,7 +1,13 @@
-import test_tabs { BrowserTab, css, open_blank_tab, role, wait }
-import ../playing { answers, beat_each, give_up, open_bramstow, wait_until_still }
+import test_tabs { BrowserTab, css, role, wait }
+import ../playing {
+  answers, beat_each, diary_in, give_up, open_bramstow, open_with, saved_walk, wait_until_still,
+}
+import ../rules/point { Point }
 
 with test_tabs
+
+// She has beaten the iron basket, and stands beside the split pollard.
+const midway = saved_walk(2, [0, 1], track: [Point { x: 1289, y: 792 }])
 
 fn is_asking(tab: BrowserTab) -> Bool { tab.count(role(:dialog)) > 0 }
 
@@ -25,25 +31,6 @@ test "a question goes once another tab has changed its walk" {
   second.click("Take back")
   expect not is_asking(first)
   expect progress(first) == ["Clause 2 of 13"] and progress(second) == ["Clause 2 of 13"]
-}
-
-// She has beaten the iron basket, and stands beside the split pollard.
-fn open_midway() -> BrowserTab {
-  tab = open_blank_tab()
-  tab.store(:local, "welcomed", "true")
-  entry = `"parish":2,"marks":[0,1],"help":[],"is_over":false,"track":[{"x":1289,"y":792}]`
-  tab.store(:local, "walks", `{"entries":[{` + entry + `}]}`)
-  tab.visit("/?parish=2")
-  tab
-}
-
-fn open_beside(first: BrowserTab, browser: Str) -> BrowserTab {
-  tab = open_blank_tab(browser: browser)
-  for name in ["welcomed", "told_of_holes"] { tab.store(:local, name, "true") }
-  tab.store(:local, "walks", first.stored(:local, "walks"))
-  tab.visit("/?parish=2")
-  tab.set_frame_rate(10)
-  tab
 }
 
 fn has_ended(tab: BrowserTab) -> Bool { tab.count(css(".tally")) == 1 }
@@ -99,7 +86,7 @@ test "a yes acts just if no other tab has changed that walk, whether or not this
   set_time_limit(300s)
   deed = Deed.all[each(0..Deed.all.size)]
   (was_over, is_heard) = (each(false, true), each(true, false))
-  first = open_midway()
+  first = open_with("/?parish=2", walks: [midway])
   if was_over { give_up(first) }
   (question, yes) = if was_over {
     ("Walk it again", "Start again")
@@ -108,7 +95,8 @@ test "a yes acts just if no other tab has changed that walk, whether or not this
   }
 
   first.click(question)
-  other = open_beside(first, if is_heard { "tab" } else { "another" })
+  browser = if is_heard { "tab" } else { "another" }
+  other = open_with("/?parish=2", walks: diary_in(first).entries, browser: browser)
   carry_out(other, deed)
   walks = other.stored(:local, "walks")
   if is_heard {
@@ -128,9 +116,9 @@ test "a yes acts just if no other tab has changed that walk, whether or not this
 
 test "a question doesn't come back when the other tab undoes its move, and can be asked afresh" {
   set_time_limit(90s)
-  first = open_midway()
+  first = open_with("/?parish=2", walks: [midway])
   first.click("Give up and see the bounds")
-  other = open_beside(first, "tab")
+  other = open_bramstow()
   other.press("b")
   other.press("u")
   expect not is_asking(first) and progress(first) == ["Clause 2 of 13"]
@@ -151,10 +139,9 @@ test "a question stays open over a walk that she hasn't begun, while another tab
 
 test "a question goes when Back takes her to another walk" {
   set_time_limit(90s)
-  tab = open_midway()
+  tab = open_with("/?parish=2", walks: [midway])
   give_up(tab)
   tab.click("Try a worn charter")
-  tab.click("Take up the wand")
   tab.click("Give up and see the bounds")
   expect is_asking(tab)
   tab.back()

@@ -1,8 +1,8 @@
 // What opening a parish does when the browser already has all the walks that it keeps.
-import json
-import test_tabs { BrowserTab, css, open_blank_tab, wait }
+import test_tabs { BrowserTab, css, wait }
 import ../making/parish { ParishNumber }
-import ../rules/diary { Diary, Entry }
+import ../playing { choose, diary_in, open_with, saved_walk, store_walks }
+import ../rules/diary { Entry }
 import ../rules/holes { Edition }
 import ../rules/point { Point }
 
@@ -11,7 +11,7 @@ with test_tabs
 type Beginning = mark | help | step | giving_up
 
 fn walk_in(parish: Int, edition: Edition, begun_by: Beginning) -> Entry {
-  opened = Entry { parish, edition, marks: [0], help: [], is_over: false, track: [] }
+  opened = saved_walk(parish, [0], edition: edition)
   match begun_by {
     :mark => Entry { ..opened, marks: [0, 1] }
     :help => Entry { ..opened, help: [:told] }
@@ -24,31 +24,9 @@ fn fair_walks(first: Int) -> List<Entry> {
   List.filled_by(20, index => walk_in(first + index, :fair, :mark))
 }
 
-fn tab_with(walks: [Entry]) -> BrowserTab {
-  tab = open_blank_tab()
-  for name in ["welcomed", "told_of_holes"] { tab.store(:local, name, "true") }
-  tab.store(:local, "walks", json.encode(Diary { entries: walks }))
-  tab
-}
-
-fn saved_in(tab: BrowserTab) -> List<Entry> {
-  json.decode<Diary>(tab.stored(:local, "walks") else "").entries
-}
-
-fn open_by_address(tab: BrowserTab, parish: Int, edition: Edition) {
-  tab.visit("/?parish={parish}&copy={edition.name}")
-}
-
-fn open_by_parishes(tab: BrowserTab, parish: Int, edition: Edition) {
-  tab.click("Parishes")
-  tab.click(if edition == :fair { "Fair copy" } else { "Worn copy" })
-  tab.type("Parish number", "{parish}")
-  tab.click("Go")
-}
-
 // What's open comes last, so that the bare address finds it.
 fn expect_saved(tab: BrowserTab, walks: [Entry], parish: Int, edition: Edition) {
-  var others = saved_in(tab)
+  var others = diary_in(tab).entries
   expect others.pop().map(latest => (latest.parish, latest.edition)) == (parish, edition)
   expect others == walks
 }
@@ -56,14 +34,14 @@ fn expect_saved(tab: BrowserTab, walks: [Entry], parish: Int, edition: Edition) 
 test "opening parishes keeps all twenty walks, and one step drops just the oldest" {
   set_time_limit(120s)
   walks = fair_walks(1)
-  tab = tab_with(walks)
-  open_by_address(tab, 21, :fair)
+  tab = open_with("/?parish=21&copy=fair", walks: walks)
   expect_saved(tab, walks, 21, :fair)
-  open_by_parishes(tab, 22, :fair)
+  choose(tab, 22, edition: :fair)
   expect_saved(tab, walks, 22, :fair)
-  open_by_parishes(tab, 1, :worn)
+  choose(tab, 1, edition: :worn)
   expect_saved(tab, walks, 1, :worn)
 
+  tab.set_frame_rate(60)
   tab.key_down("down")
   wait(100ms)
   tab.key_up("down")
@@ -84,11 +62,10 @@ test "whatever the twenty walks are, opening either copy of another parish keeps
     walk_in((parish + index) % 9999 + 1, edition, begun_by)
   })
 
-  tab = tab_with(walks)
-  open_by_address(tab, parish, first_copy)
+  tab = open_with("/?parish={parish}&copy={first_copy.name}", walks: walks)
   expect_saved(tab, walks, parish, first_copy)
   second_copy = if first_copy == :fair { Edition.worn } else { :fair }
-  open_by_parishes(tab, parish, second_copy)
+  choose(tab, parish, edition: second_copy)
   expect_saved(tab, walks, parish, second_copy)
   tab.back()
   expect_saved(tab, walks, parish, first_copy)
@@ -98,11 +75,10 @@ test "whatever the twenty walks are, opening either copy of another parish keeps
 
 test "going back to a tab whose walk has been crowded out drops no other" {
   set_time_limit(120s)
-  (tab, newer) = (tab_with(fair_walks(1)), fair_walks(2))
-  open_by_address(tab, 1, :fair)
-  tab.store(:local, "walks", json.encode(Diary { entries: newer }))
+  (tab, newer) = (open_with("/?parish=1&copy=fair", walks: fair_walks(1)), fair_walks(2))
+  store_walks(tab, newer)
   if each(true, false) {
-    open_by_parishes(tab, 1, :fair)
+    choose(tab, 1, edition: :fair)
   } else {
     // This is all that a page hears when Back brings it out of the browser's cache.
     tab.fire_event(css("html"), "pageshow")

@@ -1,7 +1,7 @@
-import json
 import test_tabs { BrowserTab, css, open_blank_tab, open_tab, wait }
 import ../playing {
-  answers, beat_each, give_up, open_bramstow, open_parish, open_worn, wait_until_still, whereabouts,
+  answers, beat_each, choose, diary_in, give_up, open_bramstow, open_parish, open_with, open_worn,
+  saved_walk, store_walks, wait_until_still, whereabouts,
 }
 import ../rules/point { Point }
 
@@ -79,9 +79,11 @@ test "an address that names no parish leads to one that does" {
 
 test "a saved walk that has been tampered with is mended" {
   tab = open_blank_tab()
-  entry =
-    `"parish":2,"marks":[7,7,-1,9000],"help":[],"is_over":false,"track":[{"x":9000000000000,"y":0}]`
-  tab.store(:local, "walks", `{"entries":[{` + entry + `}]}`)
+  text = `
+    {"entries":[{"parish":2,"marks":[7,7,-1,9000],"help":[],"is_over":false,
+    "track":[{"x":9000000000000,"y":0}]}]}
+    `
+  tab.store(:local, "walks", text)
   tab.visit("/?parish=2")
   expect tab.attribute(css(".overlay .walked"), "points") == "914,460 1241,1486"
   expect whereabouts(tab).x == 874
@@ -109,9 +111,11 @@ test "the link that's copied names this parish" {
 test "a walk that an earlier version saved in the last parish opens where it was left" {
   set_time_limit(90s)
   tab = open_bramstow()
-  entry = `"parish":9999,"marks":[0,1,2],"help":["shown","unaided","told"],"is_over":false,`
-    + `"track":[{"x":1434,"y":918},{"x":1505,"y":1174},{"x":1475,"y":1343}]`
-  tab.store(:local, "walks", `{"entries":[{` + entry + `}]}`)
+  text = `
+    {"entries":[{"parish":9999,"marks":[0,1,2],"help":["shown","unaided","told"],"is_over":false,
+    "track":[{"x":1434,"y":918},{"x":1505,"y":1174},{"x":1475,"y":1343}]}]}
+    `
+  tab.store(:local, "walks", text)
   tab.visit("/?parish=9999")
   expect tab.is_visible("The bounds of Marcote Abbas")
   expect tab.is_visible("as King Eadred granted them in the year 950")
@@ -126,8 +130,8 @@ test "a walk that an earlier version saved in the last parish opens where it was
 test "a walk that was saved with the old wording carries on with the new, to the same score" {
   set_time_limit(300s)
   tab = open_bramstow()
-  entry = `"parish":2,"marks":[0,1,2,3],"help":[],"is_over":false,"track":[]`
-  tab.store(:local, "walks", `{"entries":[{` + entry + `}]}`)
+  text = `{"entries":[{"parish":2,"marks":[0,1,2,3],"help":[],"is_over":false,"track":[]}]}`
+  tab.store(:local, "walks", text)
   tab.visit("/?parish=2")
   tab.set_frame_rate(10)
   expect tab.is_visible("Clause 4 of 13")
@@ -161,12 +165,7 @@ test "a second tab doesn't undo the steps that she took in the first" {
 }
 
 // Opens Bramstow in another browser, which has its own storage.
-fn open_elsewhere() -> BrowserTab {
-  tab = open_tab("/?parish=2", browser: "another")
-  tab.click("Take up the wand")
-  tab.set_frame_rate(10)
-  tab
-}
+fn open_elsewhere() -> BrowserTab { open_with("/?parish=2", browser: "another") }
 
 type Move = steer | ask | be_led | beat | take_back
 
@@ -218,8 +217,8 @@ test "each move does just what it would have, though the tab has missed a save i
   }
 
   var missed = diary_in(tab)
-  missed.keep(Entry { parish: 3, marks: [0, 1], help: [], is_over: false, track: [] })
-  tab.store(:local, "walks", json.encode(missed), is_heard: false)
+  missed.keep(saved_walk(3, [0, 1]))
+  store_walks(tab, missed.entries, is_heard: false)
   for either in [tab, alone] { make(either, move) }
   expect walk_shown(tab) == walk_shown(alone)
   expect diary_in(tab).entry_for(2, :fair) == diary_in(alone).entry_for(2, :fair)
@@ -242,7 +241,7 @@ test "a tab that slept through another's moves doesn't undo them" {
   (tab, other) = (open_bramstow(), open_elsewhere())
   beat_each(other, answers[..2])
   tab.hide()
-  tab.store(:local, "walks", other.stored(:local, "walks"), is_heard: false)
+  store_walks(tab, diary_in(other).entries, is_heard: false)
   tab.show()
   tab.press("h")
   tab.reload()
@@ -253,10 +252,10 @@ test "a tab that missed a save in another parish doesn't lose its own next move"
   set_time_limit(90s)
   (tab, other) = (open_bramstow(), open_elsewhere())
   beat_each(tab, answers[..1])
-  other.store(:local, "walks", tab.stored(:local, "walks"))
+  store_walks(other, diary_in(tab).entries)
   choose(other, 3)
   other.press("h")
-  tab.store(:local, "walks", other.stored(:local, "walks"), is_heard: false)
+  store_walks(tab, diary_in(other).entries, is_heard: false)
   tab.press("u")
   expect tab.texts(css(".progress")) == ["Clause 1 of 13"]
   expect diary_in(tab).entries.map(it => (it.parish, it.marks.size)) == [(3, 1), (2, 1)]
@@ -273,12 +272,6 @@ test "when nothing more can be saved, she's told and can still walk on" {
   expect tab.texts(css(".progress")) == ["Clause 3 of 13"]
 }
 
-fn choose(tab: BrowserTab, parish: Int) {
-  tab.click("Parishes")
-  tab.type("Parish number", "{parish}")
-  tab.click("Go")
-}
-
 test "after Back, the bare address opens the walk that she went back to" {
   set_time_limit(90s)
   tab = open_bramstow()
@@ -288,10 +281,6 @@ test "after Back, the bare address opens the walk that she went back to" {
   tab.visit("/")
   expect tab.address() == "/?parish=2" and tab.is_visible("Clause 2 of 13")
   expect tab.texts(css(".close-look h2")) == ["An iron basket"]
-}
-
-fn diary_in(tab: BrowserTab) -> Diary {
-  json.try_decode<Diary>(tab.stored(:local, "walks") else "") else panic("it's a diary")
 }
 
 type Return = link | chooser | back | forward | reload | new_tab | chosen_again | shown_again
@@ -354,7 +343,7 @@ test "a page that comes out of the browser's cache doesn't undo the moves that i
   beat_each(other, answers[..1])
   walks = diary_in(other).entries
   choose(other, 3)
-  tab.store(:local, "walks", other.stored(:local, "walks"), is_heard: false)
+  store_walks(tab, diary_in(other).entries, is_heard: false)
   tab.fire_event(css("html"), "pageshow")
   expect diary_in(tab).entries == walks and tab.is_visible("Clause 2 of 13")
 }
@@ -362,8 +351,10 @@ test "a page that comes out of the browser's cache doesn't undo the moves that i
 test "a walk from before there were worn copies is a fair one, and the worn walk leaves it alone" {
   set_time_limit(180s)
   tab = open_worn(3)
-  entry = `"parish":2,"marks":[0,1],"help":[],"is_over":false,"track":[{"x":1119,"y":572}]`
-  tab.store(:local, "walks", `{"entries":[{` + entry + `}]}`)
+  text = `
+    {"entries":[{"parish":2,"marks":[0,1],"help":[],"is_over":false,"track":[{"x":1119,"y":572}]}]}
+    `
+  tab.store(:local, "walks", text)
   tab.visit("/?parish=2&copy=worn")
   expect tab.is_visible("Clause 1 of 13")
   beat_each(tab, answers[..2])

@@ -1,6 +1,6 @@
 import test_tabs { BrowserTab, becomes_true, css }
 import ../making/parish { Parish }
-import ../playing { beat_each, open_parish, wait_until_still }
+import ../playing { beat_each, open_parish, open_with, saved_walk, wait_until_still }
 
 with test_tabs
 
@@ -47,10 +47,7 @@ test "what's in full colour is just what's listed as in sight, and her last mark
   number = 1 + turn * 907
   features = Parish(number).bounds.features
   mark = turn * turn % features.size
-  entry = `"marks":[0,` + "{mark}" + `],"help":[],"is_over":false,"track":[]`
-  tab = open_parish(1)
-  tab.store(:local, "walks", `{"entries":[{"parish":` + "{number},{entry}" + `}]}`)
-  tab.visit("/?parish={number}")
+  tab = open_with("/?parish={number}", walks: [saved_walk(number, [0, mark])])
   tab.click(css(".look-around summary"))
   listed = tab.texts(css(".look-around li"))
 

@@ -1,5 +1,7 @@
-import test_tabs { BrowserTab, css, open_blank_tab, role, wait }
-import ../playing { answers, beat_each, give_up, open_bramstow, open_parish, open_worn, visit }
+import test_tabs { BrowserTab, css, role, wait }
+import ../playing {
+  answers, beat_each, give_up, open_bramstow, open_parish, open_with, open_worn, saved_walk, visit,
+}
 
 with test_tabs
 
@@ -172,16 +174,7 @@ test "a pump and a gatepost wait for their centuries, and an inn of 1719 keeps i
 }
 
 // She has beaten every marker of Bramstow, and is back beside the first.
-fn open_homecoming(width: Int, height: Int) -> BrowserTab {
-  tab = open_blank_tab()
-  tab.add_touch_screen()
-  tab.resize(width, height)
-  tab.store(:local, "welcomed", "true")
-  entry = `"parish":2,"marks":[0,1,2,3,4,5,6,7,8,9,10,11,12],"help":[],"is_over":false,"track":[]`
-  tab.store(:local, "walks", `{"entries":[{` + entry + `}]}`)
-  tab.visit("/?parish=2")
-  tab
-}
+const homecoming = saved_walk(2, List.filled_by(13, id => id))
 
 // Taps whatever is at a point of the window.
 fn tap_at(tab: BrowserTab, x: F64, y: F64) {
@@ -199,7 +192,7 @@ fn close_slowly(tab: BrowserTab) {
 
 test "a double tap on Close the circuit leaves her at the ending, and a later tap moves on" {
   set_time_limit(120s)
-  tab = open_homecoming(390, 800)
+  tab = open_with("/?parish=2", walks: [homecoming], touch_screen: (390, 800))
   button = tab.bounding_box("Close the circuit")
   close_slowly(tab)
   tap_at(tab, button.x + 100.0, button.y + 2.0)
@@ -213,8 +206,7 @@ test "a double tap on Close the circuit leaves her at the ending, and a later ta
 // The ending's controls may move, so this aims at them and not at the button that went before.
 test "nothing on the ending takes a tap until it has been on the screen for a moment" {
   set_time_limit(180s)
-  (width, height) = each((390, 800), (1280, 800))
-  tab = open_homecoming(width, height)
+  tab = open_with("/?parish=2", walks: [homecoming], touch_screen: each((390, 800), (1280, 800)))
   close_slowly(tab)
   (before, map) = (tab.screen(), tab.bounding_box(css(".true-bounds")))
   for control in tab.bounding_boxes(css("main button, main input")) {
@@ -296,8 +288,11 @@ test "a fair ending has no holes, and offers another parish's worn copy" {
 test "a walk that was saved before a hole went keeps its marks, and the ending doesn't count that hole" {
   set_time_limit(90s)
   tab = open_worn(2)
-  entry = `"parish":9001,"edition":"worn","marks":[0,1,2],"help":[],"is_over":false,"track":[]`
-  tab.store(:local, "walks", `{"entries":[{` + entry + `}]}`)
+  text = `
+    {"entries":[{"parish":9001,"edition":"worn","marks":[0,1,2],"help":[],"is_over":false,
+    "track":[]}]}
+    `
+  tab.store(:local, "walks", text)
   tab.visit("/?parish=9001&copy=worn")
   expect tab.texts(css(".gloss"))[1..] == ["An iron pump", "An orchard"]
   expect tab.texts(css(".progress")) == ["Clause 3 of 14"]

@@ -1,6 +1,6 @@
 import test_tabs { BrowserTab, css, wait }
 import ../playing {
-  answers, beat_each, is_inside, open_bramstow, open_worn, wait_until_still, whereabouts,
+  answers, beat_each, choose, is_inside, open_bramstow, open_worn, wait_until_still, whereabouts,
 }
 
 with test_tabs
@@ -45,9 +45,7 @@ test "the sketch stays folded in the next parish, until she reloads" {
   set_time_limit(90s)
   tab = open_bramstow()
   tab.click("Fold the sketch map away")
-  tab.click("Parishes")
-  tab.type("Parish number", "3")
-  tab.click("Go")
+  choose(tab, 3)
   expect tab.is_visible("The bounds of Penley")
   expect tab.is_visible("Unfold the sketch map") and tab.count(css(".sketch .drawing")) == 0
   tab.reload()

@@ -1,14 +1,10 @@
-import test_tabs { BrowserTab, css, open_blank_tab, wait }
-import ../playing { give_up, open_bramstow }
+import test_tabs { BrowserTab, css, wait }
+import ../playing { give_up, open_bramstow, open_with }
 
 with test_tabs
 
-fn open_ending(parish: Int, width: Int, height: Int) -> BrowserTab {
-  tab = open_blank_tab()
-  tab.add_touch_screen()
-  tab.resize(width, height)
-  tab.store(:local, "welcomed", "true")
-  tab.visit("/?parish={parish}")
+fn ending_on(screen: (Int, Int), parish: Int) -> BrowserTab {
+  tab = open_with("/?parish={parish}", touch_screen: screen)
   give_up(tab)
   wait(1s)
   tab
@@ -23,19 +19,19 @@ fn expect_readable_names(tab: BrowserTab) {
 
 test "on a phone, each of Bramstow's markers can be read" {
   set_time_limit(90s)
-  expect_readable_names(open_ending(2, 390, 800))
+  expect_readable_names(ending_on((390, 800), 2))
 }
 
 test "on a phone, no button covers the hollow oak's name" {
   set_time_limit(90s)
-  tab = open_ending(2, 390, 800)
+  tab = ending_on((390, 800), 2)
   oak = tab.bounding_boxes(css(".true-name"))[6]
   expect not tab.bounding_boxes(css("button")).any(button => button.overlaps(oak))
 }
 
 test "a phone shows the markers' numbers, and their names too once she zooms in" {
   set_time_limit(90s)
-  tab = open_ending(2, 390, 800)
+  tab = ending_on((390, 800), 2)
   expect tab.texts(css(".true-name")).join(" ") == "✠ 1 2 3 4 5 6 7 8 9 10 11 12"
   tab.tap("Zoom in")
   wait(1s)
@@ -46,8 +42,8 @@ test "a phone shows the markers' numbers, and their names too once she zooms in"
 // These are a phone, a small one, one on its side, a tablet and a narrow desktop.
 test "on any screen, every marker's label is readable, in view and clear of all else" {
   set_time_limit(180s)
-  (width, height) = each((390, 800), (320, 568), (844, 390), (768, 1024), (1080, 800))
-  tab = open_ending(each(2, 6, 599), width, height)
+  screen = each((390, 800), (320, 568), (844, 390), (768, 1024), (1080, 800))
+  tab = ending_on(screen, each(2, 6, 599))
   expect_readable_names(tab)
   (frame, names) = (tab.bounding_box(css(".survey-frame")), tab.bounding_boxes(css(".true-name")))
   for number, name in names {

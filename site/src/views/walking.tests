@@ -1,10 +1,9 @@
-import json
 import test_tabs { BoundingBox, BrowserTab, css, wait }
 import ../making/parish { Parish }
 import ../playing {
-  answers, beat_each, is_inside, open_bramstow, open_worn, visit, wait_until_still, whereabouts,
+  answers, beat_each, is_inside, open_bramstow, open_with, saved_walk, visit, wait_until_still,
+  whereabouts,
 }
-import ../rules/diary { Diary, Entry }
 import ../rules/holes { Edition }
 import ../rules/point { Point }
 
@@ -227,23 +226,13 @@ test "in any upright window, she and the thing beside her are in view whatever t
   Scene { parish, edition, step, asks, has_erred } = scenes[each(0..scenes.size)]
   (east, south) = each((0, 52), (0, -52), (52, 0), (-52, 0))
   bounds = Parish(parish).bounds
-  var marks: List<Int> = bounds.charter.markers[..step + 1]
+  var marks: List<Int> = copy bounds.charter.markers[..step + 1]
   if has_erred { marks[1] = bounds.features.size - 1 }
   wordiest = bounds.features[bounds.charter.markers.size..].max_by(
     it => it.title().size + describe(it.trace).size
   ) else panic("there are others")
-  entry = Entry {
-    parish,
-    edition,
-    marks,
-    help: [],
-    is_over: false,
-    track: [wordiest.at.moved(east, south)],
-  }
-
-  tab = open_worn(1)
-  tab.store(:local, "walks", json.encode(Diary { entries: [entry] }))
-  tab.visit("/?parish={parish}&copy={edition.name}")
+  walk = saved_walk(parish, marks, edition: edition, track: [wordiest.at.moved(east, south)])
+  tab = open_with("/?parish={parish}&copy={edition.name}", walks: [walk])
   if asks { tab.press("h") }
   expect tab.count(css(".advice")) == Int(asks) and tab.count(css(".next-clause")) == Int(has_erred)
   expect tab.texts(css(".close-look h2")) == [wordiest.title()]
