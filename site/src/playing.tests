@@ -1,6 +1,6 @@
 // What the page's tests share: ways to open a tab, to see what it has saved, and to play.
 import json
-import test_tabs { BoundingBox, BrowserTab, becomes_true, css, open_blank_tab, open_tab }
+import test_tabs { BoundingBox, BrowserTab, becomes_true, css, open_blank_tab, open_tab, wait }
 import ./rules/diary { Diary, Entry }
 import ./rules/holes { Edition }
 import ./rules/point { Point }
@@ -115,4 +115,56 @@ pub fn beat_each(tab: BrowserTab, marks: [Str]) {
 pub fn give_up(tab: BrowserTab) {
   tab.click("Give up and see the bounds")
   tab.click("Give up")
+}
+
+pub fn has_ended(tab: BrowserTab) -> Bool { tab.count(css(".tally")) == 1 }
+
+// Gives up first, if the walk isn't over.
+pub fn start_afresh(tab: BrowserTab) {
+  if not has_ended(tab) { give_up(tab) }
+  tab.click("Walk it again")
+  tab.click("Start again")
+}
+
+// All that she can do in a tab that has Bramstow's fair copy open.
+pub table Move            | changes_the_walk: Bool {
+  nothing                 | false
+  move_in_another_parish  | false
+  move_in_the_other_copy  | false
+  step                    | true
+  steer                   | true
+  ask                     | true
+  be_led                  | true
+  beat                    | true
+  take_back               | true
+  give_up                 | true
+  start_again             | true
+  start_again_and_move_on | true
+}
+
+pub fn make(tab: BrowserTab, move: Move) {
+  match move {
+    :nothing => {}
+    :move_in_another_parish | :move_in_the_other_copy => {
+      tab.visit(if move == :move_in_another_parish { "/?parish=3" } else { "/?parish=2&copy=worn" })
+      tab.press("h")
+    }
+    :step | :steer => {
+      tab.key_down("down")
+      wait(if move == :step { 300ms } else { 1s })
+      tab.key_up("down")
+    }
+    :ask => tab.press("h")
+    :be_led => for _ in 0..2 { tab.press("h") }
+    :beat => tab.press("b")
+    :take_back => tab.press("u")
+    :give_up => give_up(tab)
+    :start_again => start_afresh(tab)
+    :start_again_and_move_on => {
+      start_afresh(tab)
+      tab.visit("/?parish=3")
+    }
+  }
+
+  wait_until_still(tab)
 }

@@ -1,6 +1,7 @@
-import test_tabs { BrowserTab, css, role, wait }
+import test_tabs { BrowserTab, css, role }
 import ../playing {
-  answers, beat_each, diary_in, give_up, open_bramstow, open_with, saved_walk, wait_until_still,
+  Move, answers, beat_each, diary_in, give_up, has_ended, make, open_bramstow, open_with,
+  saved_walk, start_afresh, wait_until_still,
 }
 import ../rules/point { Point }
 
@@ -33,58 +34,11 @@ test "a question goes once another tab has changed its walk" {
   expect progress(first) == ["Clause 2 of 13"] and progress(second) == ["Clause 2 of 13"]
 }
 
-fn has_ended(tab: BrowserTab) -> Bool { tab.count(css(".tally")) == 1 }
-
-fn start_afresh(tab: BrowserTab) {
-  if not has_ended(tab) { give_up(tab) }
-  tab.click("Walk it again")
-  tab.click("Start again")
-}
-
-// All that she can do in another tab, once she has opened the same walk there.
-table Deed                | changes_the_walk: Bool {
-  nothing                 | false
-  move_in_another_parish  | false
-  move_in_the_other_copy  | false
-  step                    | true
-  ask                     | true
-  beat                    | true
-  take_back               | true
-  give_up                 | true
-  start_again             | true
-  start_again_and_move_on | true
-}
-
-fn carry_out(tab: BrowserTab, deed: Deed) {
-  if deed.changes_the_walk and has_ended(tab) { start_afresh(tab) }
-  match deed {
-    :nothing => {}
-    :move_in_another_parish | :move_in_the_other_copy => {
-      tab.visit(if deed == :move_in_another_parish { "/?parish=3" } else { "/?parish=2&copy=worn" })
-      tab.press("h")
-    }
-    :step => {
-      tab.key_down("down")
-      wait(300ms)
-      tab.key_up("down")
-    }
-    :ask => tab.press("h")
-    :beat => tab.press("b")
-    :take_back => tab.press("u")
-    :give_up => give_up(tab)
-    :start_again => start_afresh(tab)
-    :start_again_and_move_on => {
-      start_afresh(tab)
-      tab.visit("/?parish=3")
-    }
-  }
-}
-
 // A tab that's frozen, or only slow, hasn't heard of the other's moves by the time that she says
 // yes.
 test "a yes acts just if no other tab has changed that walk, whether or not this tab has heard" {
   set_time_limit(300s)
-  deed = Deed.all[each(0..Deed.all.size)]
+  move = Move.all[each(0..Move.all.size)]
   (was_over, is_heard) = (each(false, true), each(true, false))
   first = open_with("/?parish=2", walks: [midway])
   if was_over { give_up(first) }
@@ -97,17 +51,18 @@ test "a yes acts just if no other tab has changed that walk, whether or not this
   first.click(question)
   browser = if is_heard { "tab" } else { "another" }
   other = open_with("/?parish=2", walks: diary_in(first).entries, browser: browser)
-  carry_out(other, deed)
+  if move.changes_the_walk and was_over { start_afresh(other) }
+  make(other, move)
   walks = other.stored(:local, "walks")
   if is_heard {
-    expect is_asking(first) == not deed.changes_the_walk
+    expect is_asking(first) == not move.changes_the_walk
   } else {
     first.store(:local, "walks", walks, is_heard: false)
   }
 
   if is_asking(first) { first.click(yes) }
   expect not is_asking(first)
-  if deed.changes_the_walk {
+  if move.changes_the_walk {
     expect first.stored(:local, "walks") == walks
   } else {
     expect has_ended(first) == not was_over

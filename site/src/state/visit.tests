@@ -1,7 +1,7 @@
 import test_tabs { BrowserTab, css, open_blank_tab, open_tab, wait }
 import ../playing {
-  answers, beat_each, choose, diary_in, give_up, open_bramstow, open_parish, open_with, open_worn,
-  saved_walk, store_walks, wait_until_still, whereabouts,
+  Move, answers, beat_each, choose, diary_in, give_up, make, open_bramstow, open_parish, open_with,
+  open_worn, saved_walk, store_walks, wait_until_still, whereabouts,
 }
 import ../rules/point { Point }
 
@@ -167,24 +167,6 @@ test "a second tab doesn't undo the steps that she took in the first" {
 // Opens Bramstow in another browser, which has its own storage.
 fn open_elsewhere() -> BrowserTab { open_with("/?parish=2", browser: "another") }
 
-type Move = steer | ask | be_led | beat | take_back
-
-fn make(tab: BrowserTab, move: Move) {
-  match move {
-    :steer => {
-      tab.key_down("down")
-      wait(1s)
-      tab.key_up("down")
-    }
-    :ask => tab.press("h")
-    :be_led => for _ in 0..2 { tab.press("h") }
-    :beat => tab.press("b")
-    :take_back => tab.press("u")
-  }
-
-  wait_until_still(tab)
-}
-
 // Her marks, her track, her place and the help that she has had.
 fn walk_shown(tab: BrowserTab) -> (Text?, Text?, Point, Bool) {
   (
@@ -210,7 +192,7 @@ test "moves that are shared between two tabs make the same walk as they would in
 
 test "each move does just what it would have, though the tab has missed a save in another parish" {
   set_time_limit(120s)
-  move = Move.all[each(0..Move.all.size)]
+  move = each(Move.steer, Move.ask, Move.be_led, Move.beat, Move.take_back)
   (tab, alone) = (open_bramstow(), open_elsewhere())
   for either in [tab, alone] {
     for earlier in [Move.be_led, :beat, :be_led] { make(either, earlier) }
