@@ -1,4 +1,5 @@
 import test_tabs { css, open_blank_tab, open_tab, role, wait }
+import ./layout { feature_at }
 import ./making/parish { Parish }
 import ./playing { answers, beat_each, give_up, open_bramstow, wait_until_still, whereabouts }
 
@@ -16,8 +17,8 @@ test "every feature is drawn in its place, and a named field bears its name" {
   features = Parish(2).bounds.features
   expect tab.count(css(".feature")) == features.size
   for feature in features {
-    place = "[transform='translate({feature.at.x} {feature.at.y})']"
-    expect tab.attribute(css(".feature{place}"), "data-trace") == feature.trace.name
+    drawn = feature_at(feature.at.x, feature.at.y)
+    expect tab.attribute(css(drawn), "data-trace") == feature.trace.name
   }
 
   named = features.filter(it => it.trace.is_field_name).sorted_by(it => (it.at.y, it.at.x))

@@ -1,6 +1,6 @@
 // What the page's tests share: ways to open a tab, to see what it has saved, and to play.
 import json
-import test_tabs { BoundingBox, BrowserTab, becomes_true, css, open_blank_tab, open_tab, wait }
+import test_tabs { BrowserTab, becomes_true, css, open_blank_tab, open_tab, wait }
 import ./rules/diary { Diary, Entry }
 import ./rules/holes { Edition }
 import ./rules/point { Point }
@@ -61,7 +61,10 @@ pub fn diary_in(tab: BrowserTab) -> Diary {
 // Goes to a parish by Parishes. With no `edition`, she leaves the choice of copy as it starts.
 pub fn choose(tab: BrowserTab, parish: Int, edition: Edition? = none) {
   tab.click("Parishes")
-  if edition is some(chosen) { tab.click(if chosen == :fair { "Fair copy" } else { "Worn copy" }) }
+  if edition is some(chosen) {
+    tab.click(if chosen == :fair { "Fair copy" } else { "Worn copy" })
+  }
+
   tab.type("Parish number", "{parish}")
   tab.click("Go")
 }
@@ -74,13 +77,6 @@ pub fn whereabouts(tab: BrowserTab) -> Point {
 
 pub fn wait_until_still(tab: BrowserTab) {
   expect becomes_true(30s, () => tab.count(css(".figure.walking")) == 0)
-}
-
-pub fn is_inside(inner: BoundingBox, outer: BoundingBox) -> Bool {
-  outer.x <= inner.x
-    and inner.x + inner.width <= outer.x + outer.width
-    and outer.y <= inner.y
-    and inner.y + inner.height <= outer.y + outer.height
 }
 
 // What each of Bramstow's markers has become, from the second to the last.

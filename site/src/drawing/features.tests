@@ -1,4 +1,5 @@
 import test_tabs { BrowserTab, css }
+import ../layout { feature_at }
 import ../making/parish { Parish }
 import ../pictures/shapes { Paint, Picture }
 import ../playing { answers, give_up, open_bramstow, open_worn, visit }
@@ -18,8 +19,7 @@ test "each marker on the map is drawn as what it has become" {
   set_time_limit(120s)
   tab = open_bramstow()
   for marker in Parish(2).bounds.features[..13] {
-    holder = ".feature[transform='translate({marker.at.x} {marker.at.y})']"
-    expect picture_in(tab, holder) == picture_of(marker.trace)
+    expect picture_in(tab, feature_at(marker.at.x, marker.at.y)) == picture_of(marker.trace)
   }
 }
 
@@ -40,7 +40,7 @@ test "turning back the years draws the old picture" {
   tab = open_bramstow()
   give_up(tab)
   tab.type("Turn back the years", "995")
-  expect picture_in(tab, ".feature[transform='translate(914 460)']") == picture_of(:forked_oak)
+  expect picture_in(tab, feature_at(914, 460)) == picture_of(:forked_oak)
   expect tab.count(css(".field-name")) == 0
 }
 
@@ -48,7 +48,7 @@ test "the order of the map's elements goes by place, so it doesn't say which are
   set_time_limit(120s)
   tab = open_worn(2)
   places = Parish(2).bounds.features.map(it => (it.at.y, it.at.x)).sorted()
-  drawn = places.map(((y, x)) => ".feature[transform='translate({x} {y})']")
+  drawn = places.map(((y, x)) => feature_at(x, y))
   for index in 1..drawn.size {
     expect tab.count(css("{drawn[index - 1]} + {drawn[index]}")) == 1
   }

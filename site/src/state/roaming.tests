@@ -1,4 +1,5 @@
 import test_tabs { css, wait }
+import ../layout { feature_at }
 import ../making/parish { Parish, ParishNumber }
 import ../playing { open_bramstow, wait_until_still, whereabouts }
 
@@ -52,7 +53,7 @@ test "a click on a feature's picture takes her to look at it" {
   set_time_limit(120s)
   tab = open_bramstow()
   frame = tab.bounding_box(css(".close-view"))
-  beacon = tab.bounding_box(css(".feature[transform='translate(1159 560)']"))
+  beacon = tab.bounding_box(css(feature_at(1159, 560)))
   tab.point_at(
     css(".close-view"),
     beacon.x + beacon.width / 2.0 - frame.x,

@@ -1,18 +1,18 @@
 import test_tabs { BrowserTab, becomes_true, css }
+import ../layout { feature_at }
 import ../making/parish { Parish }
 import ../playing { beat_each, open_parish, open_with, saved_walk, wait_until_still }
 
 with test_tabs
 
-fn is_faded(tab: BrowserTab, place: Str) -> Bool {
-  thing = ".feature[transform='translate({place})']"
+fn is_faded(tab: BrowserTab, thing: Str) -> Bool {
   expect tab.count(css(thing)) == 1
   tab.count(css("{thing}.faded")) == 1
 }
 
 test "a bridge that's a yard out of sight is faded, until a mark brings it into sight" {
   set_time_limit(90s)
-  (footbridge, stone_bridge) = ("1718 866", "1728 1025")
+  (footbridge, stone_bridge) = (feature_at(1718, 866), feature_at(1728, 1025))
   tab = open_parish(689)
   expect not is_faded(tab, footbridge) and is_faded(tab, stone_bridge)
   beat_each(tab, ["A footbridge on Barbourne, 252 yards east"])
@@ -23,7 +23,8 @@ test "a bridge that's a yard out of sight is faded, until a mark brings it into 
 
 test "stumps that are inches out of sight are faded, and can still be looked at and beaten" {
   set_time_limit(90s)
-  (hollock_acre, pillar, tree, stumps) = ("755 1808", "1116 1333", "733 1021", "792 1651")
+  (hollock_acre, pillar) = (feature_at(755, 1808), feature_at(1116, 1333))
+  (tree, stumps) = (feature_at(733, 1021), feature_at(792, 1651))
   tab = open_parish(157)
   expect not is_faded(tab, hollock_acre) and is_faded(tab, pillar)
   beat_each(tab, ["An orchard"])
@@ -57,7 +58,7 @@ test "what's in full colour is just what's listed as in sight, and her last mark
   expect tab.count(css(".feature")) == features.size
   for thing in near {
     yards = " {from.distance_to(thing.at).to_fixed(0)} yards "
-    expect not is_faded(tab, "{thing.at.x} {thing.at.y}")
+    expect not is_faded(tab, feature_at(thing.at.x, thing.at.y))
     expect thing.at == from
       or listed.any(it => it.starts_with(thing.title()) and it.contains(yards))
   }

@@ -1,4 +1,5 @@
 import test_tabs { BrowserTab, css, role, wait }
+import ../layout { feature_at, is_inside }
 import ../playing {
   answers, beat_each, give_up, open_bramstow, open_parish, open_with, open_worn, saved_walk, visit,
 }
@@ -84,8 +85,7 @@ test "the last map opens on the whole of the true bounds, with a key to its line
   tab = open_bramstow()
   give_up(tab)
   (frame, bounds) = (tab.bounding_box(css(".survey-frame")), tab.bounding_box(css(".true-bounds")))
-  expect frame.x <= bounds.x and bounds.x + bounds.width <= frame.x + frame.width
-  expect frame.y <= bounds.y and bounds.y + bounds.height <= frame.y + frame.height
+  expect is_inside(bounds, frame)
   expect tab.attribute(css(".survey .haze"), "d") == "M0 0H2040V2040H0zM{true_corners}z"
   expect tab.texts(css(".key .true")) == ["True bounds"]
     and tab.texts(css(".key .hers")) == ["Your circuit"]
@@ -101,7 +101,7 @@ test "she can think better of giving up" {
 test "turning back the years raises the oak, takes down the pylons and restores the names" {
   tab = open_bramstow()
   give_up(tab)
-  (start, pylons) = (css(".feature[transform='translate(914 460)']"), css("[data-trace=pylon]"))
+  (start, pylons) = (css(feature_at(914, 460)), css("[data-trace=pylon]"))
   expect tab.attribute(start, "data-trace") == "twin_stumps" and tab.count(pylons) > 0
   tab.type("Turn back the years", "995")
   expect tab.attribute(start, "data-trace") == "forked_oak" and tab.count(pylons) == 0
@@ -146,14 +146,15 @@ test "one press of Walk it again doesn't erase a finished walk" {
   expect tab.texts(css(".tally dd")).first() == "1 of 12"
 }
 
-fn trace_in(tab: BrowserTab, year: Int, place: Str) -> Text? {
+fn trace_in(tab: BrowserTab, year: Int, thing: Str) -> Text? {
   tab.type("Turn back the years", "{year}")
-  tab.attribute(css(".feature[transform='translate({place})']"), "data-trace")
+  tab.attribute(css(thing), "data-trace")
 }
 
 test "a beacon isn't a survey pillar before 1936, and the believable dates stay" {
   set_time_limit(120s)
-  (start, first, third, sixth) = ("1489 596", "1427 802", "1108 1244", "548 1069")
+  (start, first) = (feature_at(1489, 596), feature_at(1427, 802))
+  (third, sixth) = (feature_at(1108, 1244), feature_at(548, 1069))
   tab = open_parish(7)
   give_up(tab)
   expect trace_in(tab, 1250, third) == "beacon" and trace_in(tab, 1935, third) == "beacon"
@@ -165,7 +166,7 @@ test "a beacon isn't a survey pillar before 1936, and the believable dates stay"
 
 test "a pump and a gatepost wait for their centuries, and an inn of 1719 keeps its date" {
   set_time_limit(120s)
-  (start, sixth, tenth) = ("1321 1206", "575 958", "1140 617")
+  (start, sixth, tenth) = (feature_at(1321, 1206), feature_at(575, 958), feature_at(1140, 617))
   tab = open_parish(15)
   give_up(tab)
   expect trace_in(tab, 1749, start) == "spring" and trace_in(tab, 1950, start) == "pump"

@@ -1,6 +1,7 @@
-import test_tabs { BrowserTab, css, wait }
+import test_tabs { css, wait }
+import ../layout { expect_room_on_stage, is_inside }
 import ../playing {
-  answers, beat_each, choose, is_inside, open_bramstow, open_worn, wait_until_still, whereabouts,
+  answers, beat_each, choose, open_bramstow, open_worn, wait_until_still, whereabouts,
 }
 
 with test_tabs
@@ -52,18 +53,6 @@ test "the sketch stays folded in the next parish, until she reloads" {
   expect tab.is_visible("Fold the sketch map away") and tab.count(css(".sketch .drawing")) == 1
 }
 
-fn expect_room_for_everything(tab: BrowserTab) {
-  (stage, sketch) = (tab.bounding_box(css(".stage")), tab.bounding_box(css(".sketch")))
-  parts = [sketch] + tab.bounding_boxes(css(".banner, .close-look, .figure .picture"))
-  expect parts.size == 4
-  for index, part in parts {
-    expect is_inside(part, stage) and not parts[..index].any(other => other.overlaps(part))
-  }
-
-  expect stage.x + stage.width - sketch.x - sketch.width < 12.0
-  expect min(sketch.y - stage.y, stage.y + stage.height - sketch.y - sketch.height) < 12.0
-}
-
 // These are a phone, a small one, two on their sides, a tablet and two desktops.
 test "on any screen, the sketch is in a corner, and no slip covers another or the walker" {
   set_time_limit(180s)
@@ -75,7 +64,7 @@ test "on any screen, the sketch is in a corner, and no slip covers another or th
       == ["Then east to [words lost].", "From there south-west to the hollow oak."]
     banner = tab.bounding_box(css(".banner"))
     expect 0.0 <= banner.y and banner.y + banner.height <= F64(height)
-    expect_room_for_everything(tab)
+    expect_room_on_stage(tab)
   }
 
   tab.press("h")
@@ -83,6 +72,6 @@ test "on any screen, the sketch is in a corner, and no slip covers another or th
   wait_until_still(tab)
   for (width, height) in sizes {
     tab.resize(width, height)
-    expect_room_for_everything(tab)
+    expect_room_on_stage(tab)
   }
 }

@@ -1,4 +1,5 @@
 import test_tabs { BrowserTab, css, wait }
+import ../layout { is_inside }
 import ../playing { give_up, open_bramstow, open_with }
 
 with test_tabs
@@ -47,9 +48,7 @@ test "on any screen, every marker's label is readable, in view and clear of all 
   expect_readable_names(tab)
   (frame, names) = (tab.bounding_box(css(".survey-frame")), tab.bounding_boxes(css(".true-name")))
   for number, name in names {
-    expect frame.x <= name.x and name.x + name.width <= frame.x + frame.width
-    expect frame.y <= name.y and name.y + name.height <= frame.y + frame.height
-    expect not names[..number].any(other => other.overlaps(name))
+    expect is_inside(name, frame) and not names[..number].any(other => other.overlaps(name))
   }
 
   // A button that's off the map can't hide a name in any parish, at any zoom.

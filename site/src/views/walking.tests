@@ -1,8 +1,8 @@
 import test_tabs { BoundingBox, BrowserTab, css, wait }
+import ../layout { expect_room_on_stage, feature_at, is_inside }
 import ../making/parish { Parish }
 import ../playing {
-  answers, beat_each, is_inside, open_bramstow, open_with, saved_walk, visit, wait_until_still,
-  whereabouts,
+  answers, beat_each, open_bramstow, open_with, saved_walk, visit, wait_until_still, whereabouts,
 }
 import ../rules/holes { Edition }
 import ../rules/point { Point }
@@ -144,11 +144,13 @@ test "on a small phone, the shepherd's advice leaves the walker and the thing be
   tab.resize(320, 454)
   beat_each(tab, answers[..2])
   tab.click("Ask the shepherd")
-  expect_room_beside(tab, Point { x: 1329, y: 780 }, 320, 454)
+  expect_room_on_stage(tab)
+  expect_in_view(tab, Point { x: 1329, y: 780 }, 320, 454)
   tab.click("Have him lead")
   wait_until_still(tab)
   expect tab.texts(css(".close-look h2")) == ["Some tumbled stones"]
-  expect_room_beside(tab, Point { x: 1495, y: 972 }, 320, 454)
+  expect_room_on_stage(tab)
+  expect_in_view(tab, Point { x: 1495, y: 972 }, 320, 454)
   expect tab.bounding_boxes(css(".slip button")).all(it => it.y + it.height <= 454.0)
 }
 
@@ -162,7 +164,8 @@ test "if she has scrolled down to beat a mark, the next clause comes into view" 
   expect tab.bounding_box(css(".banner")).y < 0.0
   tab.click("Beat this mark")
   expect tab.is_visible("Clause 2 of 13") and tab.bounding_box(css(".banner")).y > -1.0
-  expect_room_beside(tab, Point { x: 1159, y: 560 }, 320, 454)
+  expect_room_on_stage(tab)
+  expect_in_view(tab, Point { x: 1159, y: 560 }, 320, 454)
 }
 
 // Her banner has pushed her down, so she isn't in the middle of the stage.
@@ -180,26 +183,14 @@ test "on a small phone, a tap takes her to the very place that was tapped" {
   expect whereabouts(tab).is_within(2, start.moved(-60, -40))
 }
 
-// She and the thing at `place` are in the window, and no slip covers them or another slip.
-fn expect_room_beside(tab: BrowserTab, place: Point, width: Int, height: Int) {
+// She and the thing at `place` are in the window, and no slip covers either.
+fn expect_in_view(tab: BrowserTab, place: Point, width: Int, height: Int) {
   window = BoundingBox { x: 0.0, y: 0.0, width: F64(width), height: F64(height) }
-  (stage, slips) = (tab.bounding_box(css(".stage")), tab.bounding_boxes(css(".slip")))
-  thing = ".feature[transform='translate({place.x} {place.y})']"
-  sights = tab.bounding_boxes(css(".figure .picture, {thing}"))
-  expect slips.size == 3 and sights.size == 2
-  for seen in sights {
+  slips = tab.bounding_boxes(css(".slip"))
+  for selector in [".figure .picture", feature_at(place.x, place.y)] {
+    seen = tab.bounding_box(css(selector))
     expect is_inside(seen, window) and not slips.any(slip => slip.overlaps(seen))
   }
-
-  for index, slip in slips {
-    expect is_inside(slip, stage) and not slips[..index].any(other => other.overlaps(slip))
-  }
-
-  for button in tab.bounding_boxes(css(".slip button")) {
-    expect slips.any(slip => is_inside(button, slip))
-  }
-
-  expect not tab.overflows_horizontally(css("html"))
 }
 
 // Where she is in a walk, and whether she has gone wrong and has asked the shepherd.
@@ -238,7 +229,8 @@ test "in any upright window, she and the thing beside her are in view whatever t
   expect tab.texts(css(".close-look h2")) == [wordiest.title()]
   for (width, height) in upright_sizes {
     tab.resize(width, height)
-    expect_room_beside(tab, wordiest.at, width, height)
+    expect_room_on_stage(tab)
+    expect_in_view(tab, wordiest.at, width, height)
   }
 }
 
