@@ -75,6 +75,16 @@ pub fn whereabouts(tab: BrowserTab) -> Point {
   Point { x, y }
 }
 
+// Her marks, her track, her place and the help that she has had.
+pub fn walk_shown(tab: BrowserTab) -> (Text?, Text?, Point, Bool) {
+  (
+    tab.attribute(css(".sketch .walked"), "points"),
+    tab.attribute(css(".sketch .track"), "points"),
+    whereabouts(tab),
+    tab.is_visible("Have him lead"),
+  )
+}
+
 pub fn wait_until_still(tab: BrowserTab) {
   expect becomes_true(30s, () => tab.count(css(".figure.walking")) == 0)
 }
