@@ -6,6 +6,7 @@ import widgets/dialog
 import widgets/toasts
 import ./state/commands
 import ./state/game
+import ./state/other_tabs
 import ./state/roaming
 import ./state/visit
 import ./views/ending { Ending }
@@ -20,9 +21,9 @@ claim before game.give_up() { dialog.confirm returned true }
 claim before visit.start_again() { dialog.confirm returned true }
 
 // Nor does a yes count until a check, made after it, finds that no other tab has changed the walk.
-claim before game.give_up() { visit.is_unchanged_since returned true }
-claim before visit.start_again() { visit.is_unchanged_since returned true }
-claim before visit.is_unchanged_since(_) { dialog.confirm returned true }
+claim before game.give_up() { other_tabs.is_unchanged_since returned true }
+claim before visit.start_again() { other_tabs.is_unchanged_since returned true }
+claim before other_tabs.is_unchanged_since(_) { dialog.confirm returned true }
 
 live welcomed = storage.slot("welcomed", false)
 live told_of_holes = storage.slot("told_of_holes", false)

@@ -1,6 +1,5 @@
 // Which walk an address opens: one that names a parish, a link that she copies, and the bare one.
 import test_tabs { BrowserTab, css, open_tab }
-import ../making/parish { ParishNumber }
 import ../playing {
   Move, answers, beat_each, choose, diary_in, give_up, make, open_bramstow, open_parish, open_worn,
   walk_shown,

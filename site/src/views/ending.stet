@@ -3,9 +3,9 @@ import ../drawing/features { Vignette }
 import ../rules/aging { trace_left_by }
 import ../rules/reckoning { Reckoning, read_unaided, reckon }
 import ../rules/walk { Help }
+import ../state/address
 import ../state/game
 import ../state/questions
-import ../state/visit
 import ./survey_map { SurveyMap }
 
 pub view Ending() {
@@ -27,12 +27,12 @@ pub view Ending() {
       <div><dt>"acres taken from neighbours"</dt><dd>"{@tally.acres_taken}"</dd></div>
     </dl>
     <div class="row onward">
-      <button class="primary" on.click={visit.go_elsewhere(game.edition)}>
+      <button class="primary" on.click={address.go_elsewhere(game.edition)}>
         "Walk another parish"
       </button>
       <button on.click={questions.ask_to_start_again()}>"Walk it again"</button>
       if game.edition == :fair {
-        <button on.click={visit.go_elsewhere(:worn)}>"Try a worn charter"</button>
+        <button on.click={address.go_elsewhere(:worn)}>"Try a worn charter"</button>
       }
     </div>
     <ol class="clauses answers">

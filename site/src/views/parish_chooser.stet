@@ -5,6 +5,7 @@ import widgets/dialog
 import widgets/toasts
 import ../making/parish { ParishNumber, parish_count }
 import ../rules/holes { Edition }
+import ../state/address
 import ../state/game
 import ../state/visit
 
@@ -13,7 +14,7 @@ pub view ParishChooser(on.close) {
   var edition = game.edition
 
   fn go() {
-    visit.go_to(@wanted else return, @edition)
+    address.go_to(@wanted else return, @edition)
     on.close()
   }
 
@@ -56,7 +57,7 @@ pub view ParishChooser(on.close) {
           class="primary"
           autofocus
           on.click={
-            visit.go_elsewhere(@edition)
+            address.go_elsewhere(@edition)
             on.close()
           }
         >
