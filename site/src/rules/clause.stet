@@ -10,6 +10,9 @@ pub type Via = anywhere | along(Course) | on(Course)
 
 pub data Clause { kind: Kind, heading: Heading? = none, via: Via = :anywhere }
 
+// How to tell what's on a way: by its list of places, or by the line that's drawn on the map.
+pub type Guide = list | map
+
 pub fn is_in_sight(from: Point, place: Point) -> Bool {
   claim result
     == (place != from
@@ -20,9 +23,19 @@ pub fn is_in_sight(from: Point, place: Point) -> Bool {
 }
 
 // Whether someone who stands at `from` can see the landmark, and could take the clause to mean it.
-pub fn Clause.fits(self, from: Point, landmark: Landmark, ways: [Way]) -> Bool {
+pub fn Clause.fits(
+  self,
+  from: Point,
+  landmark: Landmark,
+  ways: [Way],
+  guide: Guide = :list,
+) -> Bool {
   claim if result { landmark.kind == @kind and is_in_sight(from, landmark.at) }
-  claim result == could_be_read_as(self, from, landmark.kind, landmark.at, ways)
+  claim if guide == :list {
+    result == could_be_read_as(self, from, landmark.kind, landmark.at, ways)
+  }
+
+  claim if guide == :map { result == could_be_read_by_map(self, from, landmark, ways) }
 
   if landmark.kind != @kind or not is_in_sight(from, landmark.at) { return false }
   if @heading is some(heading) and not heading.could_mean(Heading.between(from, landmark.at)) {
@@ -31,29 +44,20 @@ pub fn Clause.fits(self, from: Point, landmark: Landmark, ways: [Way]) -> Bool {
 
   match @via {
     :anywhere => true
-    :along(course) => joins(ways, course, from, landmark.at)
-    :on(course) => joins(ways, course, landmark.at, landmark.at)
+    :along(course) => joins(ways, course, from, landmark.at, guide)
+    :on(course) => joins(ways, course, landmark.at, landmark.at, guide)
   }
 }
 
-fn joins(ways: [Way], course: Course, one: Point, other: Point) -> Bool {
-  ways.any(way => way.course == course and way.through.has(one) and way.through.has(other))
+fn joins(ways: [Way], course: Course, one: Point, other: Point, guide: Guide) -> Bool {
+  ways.any(way => way.course == course and is_on(way, one, guide) and is_on(way, other, guide))
 }
 
-// Like `fits`, for someone who goes by the line that's drawn and not by a way's list of places.
-pub fn Clause.seems_to_fit(self, from: Point, landmark: Landmark, ways: [Way]) -> Bool {
-  claim result == could_be_read_by_map(self, from, landmark, ways)
-
-  if not Clause { ..self, via: :anywhere }.fits(from, landmark, ways) { return false }
-  match @via {
-    :anywhere => true
-    :along(course) => seems_to_join(ways, course, from, landmark.at)
-    :on(course) => seems_to_join(ways, course, landmark.at, landmark.at)
+fn is_on(way: Way, place: Point, guide: Guide) -> Bool {
+  match guide {
+    :list => way.through.has(place)
+    :map => seems_on(way, place)
   }
-}
-
-fn seems_to_join(ways: [Way], course: Course, one: Point, other: Point) -> Bool {
-  ways.any(way => way.course == course and seems_on(way, one) and seems_on(way, other))
 }
 
 // The clause as it's written, such as "north along the ditch to the old thorn".

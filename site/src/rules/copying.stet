@@ -1,8 +1,8 @@
 // A copy leaves the heading out of a clause that runs along a way, so that she has to find the way.
 import ./charter { Charter, singles_out }
 import ./clause { Clause }
-import ./holes { can_be_worked_out }
-import ./reading { as_copied, deserves_a_hole, means_only, settles_a_hole }
+import ./guesses
+import ./reading { as_copied, could_have_a_hole, means_only, settles_a_hole }
 
 // A clause as it stands in the copy that has these holes. Its heading stays if it has a hole, or if
 // the heading is needed to rule out a second landmark or a wrong guess at the hole before it.
@@ -11,7 +11,7 @@ pub fn copied_clause(charter: Charter, holes: [Int], step: Int) -> Clause {
 
   // The harm to rule out is a clause with two answers, or a hole that can't be worked out.
   claim means_only(result, charter.land, charter.corners[step], charter.target(step))
-  claim if step > 0 and holes.has(step - 1) and deserves_a_hole(charter, step - 1) {
+  claim if step > 0 and holes.has(step - 1) and could_have_a_hole(charter, step - 1) {
     settles_a_hole(charter, step - 1, result)
   }
 
@@ -22,7 +22,7 @@ pub fn copied_clause(charter: Charter, holes: [Int], step: Int) -> Clause {
     return written
   }
 
-  if step > 0 and holes.has(step - 1) and not can_be_worked_out(charter, step - 1, terse) {
+  if step > 0 and holes.has(step - 1) and not guesses.settles_a_hole(charter, step - 1, terse) {
     return written
   }
 

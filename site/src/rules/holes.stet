@@ -1,14 +1,11 @@
 // Where the mice have been at a charter. They leave a hole only where the next clause settles it.
+// The scribe's clauses propose the holes, and then the map takes some away. guesses.stet judges one
+// hole, and copying.stet gives the clause that would be printed below it.
 import ./bounds { Bounds, reads_only_one_way }
 import ./charter { Charter }
-import ./clause { Clause, is_in_sight }
 import ./copying { copied_clause }
-import ./heading { Heading }
-import ./point { Point }
-import ./reading {
-  as_copied, could_go, deserves_a_hole, hole_could_mean, leads_on, rewards_a_wrong_guess,
-  settles_a_hole,
-}
+import ./guesses
+import ./reading { as_copied, could_go, could_have_a_hole, leads_on, rewards_a_wrong_guess }
 
 // Which copy of a charter it is. `copy` is one of Stet's own words.
 pub type Edition = fair | worn
@@ -33,7 +30,10 @@ pub fn holes_in(charter: Charter, edition: Edition) -> List<Int> {
 
   if edition == :fair { return [] }
   holes = proposed_holes(charter)
-  holes.filter(step => not misleads(charter, step, copied_clause(charter, holes, step + 1)))
+  holes.filter(step => {
+    next = copied_clause(charter, holes, step + 1)
+    not guesses.rewards_a_wrong_guess(charter, step, next)
+  })
 }
 
 // Where holes would be if a way were just its list of places. The map only takes some of these
@@ -42,75 +42,21 @@ fn proposed_holes(charter: Charter) -> List<Int> {
   claim every step in result { 0 <= step < charter.clauses.size - 1 }
   claim every index in 1..result.size { result[index - 1] < result[index] }
   claim every step in 0..charter.clauses.size - 1 {
-    result.has(step) == (not result.has(step - 1) and deserves_a_hole(charter, step))
+    result.has(step) == (not result.has(step - 1) and could_have_a_hole(charter, step))
   }
 
   var holes = List<Int>()
   for step in 0..charter.clauses.size - 1 {
     invariant every hole in holes { 0 <= hole < step }
     invariant every earlier in 0..step {
-      holes.has(earlier) == (not holes.has(earlier - 1) and deserves_a_hole(charter, earlier))
+      holes.has(earlier) == (not holes.has(earlier - 1) and could_have_a_hole(charter, earlier))
     }
 
-    if not holes.has(step - 1) and can_be_worked_out(charter, step, charter.clauses[step + 1]) {
-      holes.push(step)
-    }
+    next = charter.clauses[step + 1]
+    if not holes.has(step - 1) and guesses.settles_a_hole(charter, step, next) { holes.push(step) }
   }
 
   holes
-}
-
-// Whether a hole here would leave a choice, and the next clause would rule out every wrong guess.
-pub fn can_be_worked_out(charter: Charter, step: Int, next: Clause) -> Bool {
-  require 0 <= step < charter.clauses.size - 1
-  proved require leads_on(next, charter.land, charter.corners[step + 1])
-  claim result == settles_a_hole(charter, step, next)
-
-  land = charter.land
-  (clause, from, truth) = (charter.clauses[step], charter.corners[step], charter.target(step))
-  prove hole_could_mean(clause.heading, from, land.landmarks[truth].at)
-
-  var has_rival = false
-  for id, guess in land.landmarks {
-    invariant has_rival == any rival in 0..id {
-      rival != truth and hole_could_mean(clause.heading, from, land.landmarks[rival].at)
-    }
-
-    invariant every rival in 0..id {
-      if rival != truth and hole_could_mean(clause.heading, from, land.landmarks[rival].at) {
-        not leads_on(next, land, land.landmarks[rival].at)
-      }
-    }
-
-    if id == truth or not could_fill(clause, from, guess.at) { continue }
-    if land.landmarks.any(onward => next.fits(guess.at, onward, land.ways)) { return false }
-    has_rival = true
-  }
-
-  has_rival
-}
-
-// Whether, going by the map, the next clause would lead on from a wrong guess at a hole here.
-fn misleads(charter: Charter, step: Int, next: Clause) -> Bool {
-  require 0 <= step < charter.clauses.size - 1
-  claim result == rewards_a_wrong_guess(charter, step, next)
-
-  land = charter.land
-  for id, guess in land.landmarks {
-    if id != charter.target(step)
-        and could_fill(charter.clauses[step], charter.corners[step], guess.at)
-        and land.landmarks.any(onward => next.seems_to_fit(guess.at, onward, land.ways)) {
-      return true
-    }
-  }
-
-  false
-}
-
-fn could_fill(clause: Clause, from: Point, place: Point) -> Bool {
-  claim result == hole_could_mean(clause.heading, from, place)
-
-  is_in_sight(from, place) and (clause.heading?.could_mean(Heading.between(from, place)) else true)
 }
 
 // The harm to rule out is a worn copy that has no answer, or two. Of all the circuits from the
@@ -144,7 +90,7 @@ proof fn keeps_to_the_bounds(bounds: Bounds, holes: [Int], circuit: [Int], last:
   require every hole in holes {
     0 <= hole < circuit.size - 1
       and not holes.has(hole + 1)
-      and deserves_a_hole(bounds.charter, hole)
+      and could_have_a_hole(bounds.charter, hole)
   }
 
   require every step in 0..circuit.size { follows(bounds, holes, circuit, step) }

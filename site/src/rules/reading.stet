@@ -1,6 +1,10 @@
 // What a clause means, in plain geometry. None of this runs. The code that judges a clause is
 // proved to agree with it, so it mustn't call that code or share a helper with it. The one
 // exception is `seems_on`, which measures from a drawn line and is only tested.
+//
+// `Clause.fits` is proved against `could_be_read_as` and `could_be_read_by_map`, `singles_out`
+// against `means_only`, `copied_clause` against `as_copied`, and the functions in guesses.stet
+// against their namesakes here.
 import ./aging { Feature }
 import ./charter { Charter }
 import ./clause { Clause }
@@ -63,8 +67,9 @@ pub spec fn could_go(
     }
 }
 
-// Holes go by the clauses as the scribe wrote them, whatever a copy leaves out.
-pub spec fn deserves_a_hole(charter: Charter, step: Int) -> Bool {
+// This goes by the clauses as the scribe wrote them, whatever a copy leaves out. Even so, a clause
+// gets no hole if the one before has one, or if the map would reward a wrong guess.
+pub spec fn could_have_a_hole(charter: Charter, step: Int) -> Bool {
   settles_a_hole(charter, step, charter.clauses[step + 1])
 }
 
