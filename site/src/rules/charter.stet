@@ -83,17 +83,3 @@ pub proof fn comes_to_nothing_twice(charter: Charter, one: Int, other: Int) {
 
   never_crosses(charter.corners, one, other, 0, 0, 1)
 }
-
-pub fn Charter.opening(self) -> Text { "First at the {@land.landmarks[@markers[0]].kind.words}." }
-
-// A clause as the scribe wrote it, which may have a heading that a copy leaves out.
-pub fn Charter.sentence(self, step: Int) -> Text { @sentence_for(@clauses[step], step) }
-
-pub fn Charter.sentence_for(self, clause: Clause, step: Int) -> Text {
-  words = clause.words()
-  if step == @clauses.size - 1 { return "And so {words}, where it began." }
-  "{link_before(step)} {words}."
-}
-
-// How any clause but the closing one begins.
-pub fn link_before(step: Int) -> Text { ["Then", "From there", "Thence", "And on"][step % 4] }

@@ -20,11 +20,8 @@ pub fn square_charter() -> Charter {
   Charter.witnessed(land, [0, 1, 2, 3], round_the_square) else panic("it keeps the rules")
 }
 
-test "a charter reads from its first marker round to the same one" {
+test "a charter leads from its first marker round to the same one" {
   charter = square_charter()
-  expect charter.opening() == "First at the hollow oak."
-  expect charter.sentence(0) == "Then to the old thorn."
-  expect charter.sentence(3) == "And so to the hollow oak, where it began."
   expect charter.target(0) == 1 and charter.target(3) == 0
 }
 

@@ -59,13 +59,3 @@ fn is_on(way: Way, place: Point, guide: Guide) -> Bool {
     :map => seems_on(way, place)
   }
 }
-
-// The clause as it's written, such as "north along the ditch to the old thorn".
-pub fn Clause.words(self) -> Text {
-  heading = if @heading is some(point) { "{point.word} " } else { "" }
-  match @via {
-    :anywhere => "{heading}to the {@kind.words}"
-    :along(course) => "{heading}along the {course.old_name()} to the {@kind.words}"
-    :on(course) => "{heading}to the {@kind.words} on the {course.old_name()}"
-  }
-}

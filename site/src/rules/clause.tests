@@ -28,12 +28,3 @@ test "to go along a ditch, it has to be the same ditch at both ends" {
   expect thorns.map(it => along.fits(here, it, ways)) == [true, false, false]
   expect thorns.map(it => on.fits(here, it, ways)) == [true, true, false]
 }
-
-test "a clause's words say all that it tests" {
-  expect Clause { kind: :thorn }.words() == "to the old thorn"
-  expect Clause { kind: :thorn, heading: :west }.words() == "west to the old thorn"
-  expect Clause { kind: :fold, heading: :north_east, via: :along(:ditch) }.words()
-    == "north-east along the ditch to the sheepfold"
-  expect Clause { kind: :ford, heading: :south, via: :on(:brook(:crane)) }.words()
-    == "south to the ford on the Crane Brook"
-}

@@ -8,7 +8,7 @@ import ./charter { Charter }
 import ./holes { Edition, holes_in }
 import ./land { Way }
 import ./point { Point }
-import ./wording { wording_of }
+import ./wording { sentence_of, wording_of }
 
 const compass = [
   "north", "north-east", "east", "south-east", "south", "south-west", "west", "north-west",
@@ -151,7 +151,7 @@ fn Headings.proofread(edit self, parish: Parish, edition: Edition) {
   holes = holes_in(charter, edition)
   for step, corner in charter.corners {
     if holes.has(step) { continue }
-    written = charter.sentence(step)
+    written = sentence_of(charter, charter.clauses[step], step)
     var terse = copy written
     for word in compass { terse = terse.replace(" {word} along ", " along ") }
 

@@ -1,5 +1,24 @@
 import ../making/parish { Parish, ParishNumber }
+import ./charter { square_charter }
 import ./holes { Edition, holes_in }
+
+test "a charter reads from its first marker round to the same one" {
+  charter = square_charter()
+  expect opening_of(charter) == "First at the hollow oak."
+  expect sentence_of(charter, charter.clauses[0], 0) == "Then to the old thorn."
+  expect sentence_of(charter, charter.clauses[3], 3) == "And so to the hollow oak, where it began."
+}
+
+fn as_first(clause: Clause) -> Text { sentence_of(square_charter(), clause, 0) }
+
+test "a clause's words say all that it tests" {
+  expect as_first(Clause { kind: :thorn }) == "Then to the old thorn."
+  expect as_first(Clause { kind: :thorn, heading: :west }) == "Then west to the old thorn."
+  expect as_first(Clause { kind: :fold, heading: :north_east, via: :along(:ditch) })
+    == "Then north-east along the ditch to the sheepfold."
+  expect as_first(Clause { kind: :ford, heading: :south, via: :on(:brook(:crane)) })
+    == "Then south to the ford on the Crane Brook."
+}
 
 fn in_bramstow(clause: Int, help: Help) -> Wording {
   charter = Parish(2).bounds.charter
@@ -24,7 +43,7 @@ test "a hole that's filled in reads as the scribe wrote it" (number: ParishNumbe
   holes = holes_in(charter, :worn)
   for step in holes {
     :filled(before, added) = wording_of(charter, holes, step, :told) else panic("he has helped")
-    expect before + added == charter.sentence(step)
+    expect before + added == sentence_of(charter, charter.clauses[step], step)
   }
 }
 

@@ -1,5 +1,6 @@
 // The whole charter, with what the player took each marker to be.
 import ../drawing/overlays { pin_label }
+import ../rules/wording { opening_of }
 import ../state/game
 import ./clause_words { ClauseWords }
 
@@ -13,7 +14,7 @@ pub view CharterSheet() {
     <p class="spared">"The mice have spared this one."</p>
   }
   <ol class="clauses">
-    <Line number={0}>{@charter.opening()}</Line>
+    <Line number={0}>{opening_of(@charter)}</Line>
     for step in 0..@charter.clauses.size {
       <Line number={step + 1}><ClauseWords step={step}/></Line>
     }

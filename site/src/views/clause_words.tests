@@ -97,7 +97,7 @@ test "a heading that a hole needs is in the banner, and stays once the hole is f
   expect banner(tab) == [next] and clauses(tab)[4] == next
 }
 
-test "a worn copy has holes, and is otherwise the fair one" {
+test "Bramstow's worn copy differs from its fair one only by its five holes" {
   set_time_limit(90s)
   (worn, fair) = (clauses(open_worn(2)), clauses(open_bramstow()))
   var expected = copy fair

@@ -3,6 +3,7 @@ import ../drawing/features { Vignette }
 import ../rules/aging { trace_left_by }
 import ../rules/reckoning { Reckoning, read_unaided, reckon }
 import ../rules/walk { Help }
+import ../rules/wording { sentence_of }
 import ../state/address
 import ../state/game
 import ../state/questions
@@ -66,8 +67,9 @@ fn verdict(tally: Reckoning) -> Text {
 
 // One marker as it was and as it is, and what the player made of it.
 view Answer(step: Int) {
-  live target = game.current.bounds.charter.target(step)
-  live kind = game.current.bounds.charter.land.landmarks[@target].kind
+  live charter = game.current.bounds.charter
+  live target = @charter.target(step)
+  live kind = @charter.land.landmarks[@target].kind
   live beaten = game.circuit.marks.get(step + 1)
 
   <li>
@@ -78,7 +80,7 @@ view Answer(step: Int) {
       if game.holes.has(step) {
         <p class="was-hole">
           <span class="badge">"Hole"</span>" "
-          <span class="whole-clause">{game.current.bounds.charter.sentence(step)}</span>
+          <span class="whole-clause">{sentence_of(@charter, @charter.clauses[step], step)}</span>
         </p>
       }
       <p class="now">{game.feature(@target).title()}</p>
