@@ -54,29 +54,18 @@ pub fn Diary.has_rubbed_out(self, walk: Entry) -> Bool {
 // A copy that she has only opened is noted until the next entry comes, and isn't one of the
 // twenty walks.
 pub fn Diary.keep(edit self, entry: Entry) {
-  claim @entries.last() == entry
-  claim @entries.count(it => it.is_for(entry.parish, entry.edition)) == 1
-  claim if entry.is_begun() { @entries.size <= 20 }
-
-  // The other walks stay as they were, apart from the oldest when there's no room.
-  spec walks =
+  // This entry goes last. The other walks stay as they were, apart from the oldest when there would
+  // be more than twenty.
+  spec others =
     (old @entries).filter(it => not it.is_for(entry.parish, entry.edition) and it.is_begun())
-  spec dropped = if entry.is_begun() { max(walks.size - 19, 0) } else { 0 }
-  claim @entries == walks[dropped..] + [entry]
+  spec dropped = if entry.is_begun() { max(others.size - 19, 0) } else { 0 }
+  claim @entries == others[dropped..] + [entry]
 
-  // The harm to rule out is losing another walk while there's room for it.
-  claim if walks.size < 20 or not entry.is_begun() {
-    every walk in walks { @entries.has(walk) }
+  // The harm to rule out is losing another walk, even this parish's other copy, while there's room
+  // for it or when she has only opened this one.
+  claim if others.size < 20 or not entry.is_begun() {
+    every walk in others { @entries.has(walk) }
   }
-
-  // Nor may walking one copy rub out or rewrite a walk of the other.
-  claim every walk in old @entries {
-    if walk.edition != entry.edition and walk.is_begun() and old @entries.size < 20 {
-      @entries.has(walk)
-    }
-  }
-
-  claim every walk in @entries { walk.edition == entry.edition or (old @entries).has(walk) }
 
   @put_last(entry)
   if entry.is_begun() and @entries.size > most_walks {
@@ -87,17 +76,14 @@ pub fn Diary.keep(edit self, entry: Entry) {
 // Makes a walk the latest. `shown` stands in only if nothing is saved there, since the tab that
 // shows it may be out of date. That may leave more than twenty, until her next move.
 pub fn Diary.reopen(edit self, shown: Entry) {
-  claim @entries.last() == ((old self).entry_for(shown.parish, shown.edition) else shown)
-  claim @entries.last()?.parish == shown.parish and @entries.last()?.edition == shown.edition
-  claim if (old @entries).any(it => it.is_for(shown.parish, shown.edition)) {
-    (old @entries).has(@entries[@entries.size - 1])
-  }
-
-  // The harm to rule out is that opening one walk costs her another, however many are saved.
+  // What's saved for this walk goes last, unchanged, and the other walks stay as they were.
+  spec saved = (old @entries).last_where(it => it.is_for(shown.parish, shown.edition))
   spec others =
     (old @entries).filter(it => not it.is_for(shown.parish, shown.edition) and it.is_begun())
+  claim @entries == others + [saved else shown]
+
+  // The harm to rule out is that opening one walk costs her another, however many are saved.
   claim every walk in others { @entries.has(walk) }
-  claim @entries[..@entries.size - 1] == others
 
   @put_last(@entry_for(shown.parish, shown.edition) else shown)
 }
