@@ -25,13 +25,8 @@
   footer::before { content: ""; width: 104px; height: 32px; margin-right: -1.4rem }
 }
 
-@media (max-width: 899px) {
-  .stage.survey { max-height: calc(100vw + 4.7rem) }
-}
-
 .tap-shield { position: fixed; inset: var(--masthead) 0 0; z-index: 2 }
 
-.track { fill: none; stroke: #4a3618; stroke-linecap: round; stroke-linejoin: round; opacity: 0.7 }
 .true-bounds { fill: none; stroke: #d2402a; stroke-opacity: 0.5; stroke-width: 24; stroke-linejoin: round }
 
 .true-name {

@@ -62,3 +62,15 @@
 .clearing { fill: #fdf6dc; fill-opacity: 0.55 }
 .field-name { font-size: 11.5px; font-weight: bold; font-variant: small-caps; letter-spacing: 0.4px }
 .faded { filter: url(#fading) }
+
+/* What the close view, the sketch map and the last map draw over the land. Each adds its own sizes. */
+.haze { fill: #efe6cc; fill-opacity: 0.5; fill-rule: evenodd }
+.track { fill: none; stroke: #4a3618; stroke-linecap: round; stroke-linejoin: round; opacity: 0.7 }
+.walked { fill: none; stroke: var(--woad); stroke-linejoin: round; stroke-linecap: round }
+
+.pin {
+  translate: 31px -24px;
+
+  circle { fill: var(--woad); stroke: #fffdf3; stroke-width: 1.5 }
+  text { fill: #fff; font-size: 11px; font-weight: bold; text-anchor: middle }
+}

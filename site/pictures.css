@@ -31,3 +31,12 @@
   .white_dots { stroke: #fffaf3; stroke-width: 3.4 }
   .brown_dots { stroke: #6b4523; stroke-width: 3.2 }
 }
+
+.vignette { width: 100%; border-radius: 22%; background: #dde3b2 }
+
+/* The first of a pair shows how the thing used to look. Its water stays blue, or it looks like a road. */
+.vignette:has(+ .vignette) {
+  background: #ffe9bc;
+
+  .picture > :not(.water, .ripple) { filter: sepia(0.75) }
+}

@@ -1,7 +1,9 @@
 @import "stet/look";
 @import "./map.css";
 @import "./pictures.css";
+@import "./stage.css";
 @import "./walk.css";
+@import "./slips.css";
 @import "./sheet.css";
 @import "./ending.css";
 
@@ -38,15 +40,6 @@ body { background: var(--vellum) }
   h1 { flex: 1; font-size: 1.2rem; font-variant: small-caps; letter-spacing: 0.05em; white-space: nowrap }
   button { color: inherit }
   button:hover { background: #ffffff22 }
-}
-
-/* On a phone the sheet goes below the map, and its heading shows at the foot of the window. */
-.stage { --stage-height: calc(100svh - var(--masthead) - 3rem); position: relative; min-width: 0; height: var(--stage-height); min-height: 17rem; background: #d9cba5; outline: none }
-
-@media (min-width: 900px) {
-  .app > main { display: grid; grid-template: calc(100dvh - var(--masthead)) / 1fr 23rem }
-  .stage { height: auto }
-  .sheet { overflow-y: auto }
 }
 
 .welcome {

@@ -8,9 +8,13 @@ import ../making/parish { today }
 import ../state/game
 import ../state/roaming
 
-// How many yards east and south of the walker the pointer is. The scale is `--yard` in walk.css.
+// The view's width and height add up to this many yards, so a bigger window shows about the same
+// ground, larger. The stage passes it to stage.css, which draws to that scale.
+pub const yards_spanned = 1100.0
+
+// How many yards east and south of the walker the pointer is.
 fn yards_from_walker(event: PointerEvent) -> (F64, F64) {
-  yard = (event.width + event.height) / 1100.0
+  yard = (event.width + event.height) / yards_spanned
   ((event.x - event.width / 2.0) / yard, (event.y - event.height / 2.0) / yard)
 }
 

@@ -10,14 +10,20 @@ import ../state/roaming
 import ../state/shepherd
 import ./charter_sheet { CharterSheet }
 import ./clause_words { ClauseWords }
-import ./close_view { CloseView }
+import ./close_view { CloseView, yards_spanned }
 import ./look_around { LookAround }
 import ./sketch_map { SketchMap }
 
 pub view Walking() {
   live has_strayed = not game.last_corner.is_within(sight, roaming.player.at())
 
-  <section id="stage" class="stage walk" aria-label="The walk" tabindex="-1">
+  <section
+    id="stage"
+    class="stage walk"
+    aria-label="The walk"
+    tabindex="-1"
+    style.--yards-spanned={yards_spanned}
+  >
     <CloseView/>
     <div class="overhead"><CurrentClause/></div>
     <div class="underfoot" aria-live="polite">
