@@ -5,6 +5,20 @@ import ./playing { answers, beat_each, give_up, open_bramstow, wait_until_still,
 
 with test_tabs
 
+test "the example in README.md runs as it's shown" {
+  tab = open_tab("/?parish=2")
+  tab.click("Take up the wand")
+  expect tab.is_visible("The bounds of Bramstow") and tab.is_visible("First at the forked oak.")
+  expect tab.texts(css(".close-look h2")) == ["A pair of stumps"]
+  expect tab.texts(css(".clause")) == ["Then east to the beacon."]
+  tab.click("In sight of your last mark")
+  tab.click("An iron basket, 265 yards east")
+  wait_until_still(tab)
+  expect tab.is_visible("It stands on a pole on a knoll, and the fire is still lit on feast days.")
+  tab.click("Beat this mark")
+  expect tab.texts(css(".clause")) == ["From there south-east to the great willow."]
+}
+
 test "the map has its fields, and calls the brooks by their new names" {
   tab = open_bramstow()
   expect tab.count(css(".ground")) == 144
