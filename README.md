@@ -75,6 +75,7 @@ As you turn back the years, nothing appears before its earliest year. That's 130
 - The true bounds and the acres go straight from marker to marker, even where a clause follows a brook's bends. Acres are measured in plots of five yards square, and rounded.
 - A dry thing may stand in a brook, as a survey pillar does in parish 21, since the land mustn't move.
 - A reload in mid-stride loses the steps since you last stopped.
+- If you go back to a tab whose walk was rubbed out elsewhere, then until you move in it, another tab's next save closes its question, even from a different walk.
 - A tab that has been open since before there were worn copies would save every walk as a fair one, so reload it first.
 - On any keyboard layout, the keys in WASD's places walk and do nothing else. B, U and H need a Latin layout, but their buttons work on any.
 - The page makes each parish for itself, so someone who reads its code or its saved walks could cheat.
